@@ -1,0 +1,80 @@
+// The vertical axis, and the three tricks that tamper with it. Its values are in thousandths, which
+// are the units of an Amount.
+import ./tricks { Trick }
+
+// Bars grow from `base`, which is zero on an honest axis. `step` is the distance between ticks.
+pub data Axis { low: Int, high: Int, step: Int, base: Int, is_flipped: Bool }
+
+// How tall the bar for a value is. It's negative if the bar hangs below its base.
+pub fn Axis.height_of(self, value: Int) -> Int {
+  if @is_flipped { @base - value } else { value - @base }
+}
+
+// The values to label. The base is always one of them, so a careful reader can spot the trick.
+pub fn Axis.ticks(self) -> List<Int> {
+  var values: List<Int> = [@base]
+  for count in @low.ceil_div(@step)..=@high.floor_div(@step) {
+    if 2 * (count * @step - @base).abs() >= @step { values.push(count * @step) }
+  }
+
+  values.sorted()
+}
+
+// Makes an axis for values from `least` to `most`.
+pub fn fit(least: Int, most: Int, tricks: [Trick]) -> Axis {
+  require least <= most
+
+  // No trick pushes a value off the axis, or moves the base so far that a bar disappears.
+  claim result.low <= least and most <= result.high and result.low < result.high
+  claim if result.is_flipped { most < result.base } else { result.base == 0 or result.base < least }
+  claim if tricks.is_empty() { result.base == 0 and not result.is_flipped }
+
+  is_flipped = tricks.has(:flip)
+  is_shortened = tricks.has(:shorten) and least > 0
+  is_stretched = tricks.has(:stretch)
+
+  bottom = if is_shortened {
+    just_below(least, most)
+  } else if is_stretched {
+    far_below(least, most)
+  } else {
+    min(least, 0)
+  }
+
+  var top = max(max(most, 0), bottom + 1)
+  if is_flipped { top += max((top - bottom) / 4, 1) }
+
+  step = round_step((top - bottom) / 6)
+  low = if is_shortened { bottom } else { round_down(bottom, step) }
+  high = -round_down(-top, step)
+  base = if is_flipped { high } else if is_shortened or is_stretched { low } else { 0 }
+  Axis { low, high, step, base, is_flipped }
+}
+
+// Where a shortened axis starts: at a round number that leaves a stub of the shortest bar.
+fn just_below(least: Int, most: Int) -> Int {
+  require 0 < least <= most
+  claim result < least
+
+  stub = if least == most { least / 2 } else { min((most - least) / 5, least / 2) }
+  round_down(least - max(stub, 1), round_step(stub / 3))
+}
+
+// Where a stretched axis starts: so far below zero that most of every bar is padding.
+fn far_below(least: Int, most: Int) -> Int { -10 * max(max(least.abs(), most.abs()), 1) }
+
+fn round_down(value: Int, step: Int) -> Int {
+  require step > 0
+  claim value - step < result <= value
+
+  value - value.floor_mod(step)
+}
+
+// The first of 1, 2, 5, 10, 20 and so on that's at least `size`.
+fn round_step(size: Int) -> Int {
+  claim result > 0
+
+  var power = 1
+  while 5 * power < size { power *= 10 }
+  if size <= power { power } else if size <= 2 * power { 2 * power } else { 5 * power }
+}
