@@ -1,0 +1,127 @@
+// Before he performs, the puppet tries combinations of tricks, and picks the strongest.
+import ./chart { Crop }
+import ./measure { Impression, Tenths }
+import ./series { Series }
+import ./tricks { Trick }
+
+// The claim that he has been asked to sell.
+pub table Pitch | label: Str {
+  soaring       | "Soaring"
+  collapsing    | "Collapsing"
+  steady        | "Holding steady"
+}
+
+// A chart sells a claim if it seems to rise or fall by half, or to stay within a tenth.
+pub fn Pitch.is_sold_by(self, seen: Impression) -> Bool {
+  match self {
+    :soaring => seen.change >= 500
+    :collapsing => seen.change <= -500
+    :steady => seen.spread <= 100
+  }
+}
+
+fn Pitch.strength(self, seen: Impression) -> Tenths {
+  match self {
+    :soaring => seen.change
+    :collapsing => -seen.change
+    :steady => -seen.spread
+  }
+}
+
+pub data Attempt { tricks: List<Trick>, seen: Impression }
+
+// `crop` is the run of records that every attempt with cropped dates keeps.
+pub data Rehearsal { pitch: Pitch, crop: Crop, tried: List<Attempt>, best: Attempt }
+
+// Whether the first impression makes the case at least as well as the second.
+pub spec fn is_no_weaker(pitch: Pitch, first: Impression, second: Impression) -> Bool {
+  match pitch {
+    :soaring => first.change >= second.change
+    :collapsing => first.change <= second.change
+    :steady => first.spread <= second.spread
+  }
+}
+
+pub fn rehearse(series: Series, pitch: Pitch) -> Rehearsal {
+  claim result.pitch == pitch and result.crop.to <= series.records.size
+  claim result.tried.has(result.best)
+  claim every other in result.tried { is_no_weaker(pitch, result.best.seen, other.seen) }
+
+  // Each attempt is scored on the very chart that its tricks would put on the stage.
+  claim every attempt in result.tried {
+    attempt.seen == measure.impression(chart.plot(series, result.crop, attempt.tricks))
+  }
+
+  crop = best_crop(series, pitch)
+  usual = combinations(crop != chart.uncropped(series))
+  var tried = usual.map(played => try_out(series, crop, played))
+
+  // Turning the axis over is the easiest trick to spot, so it's his last resort.
+  if not tried.any(attempt => pitch.is_sold_by(attempt.seen)) {
+    tried += usual.map(played => try_out(series, crop, flipped(played)))
+  }
+
+  Rehearsal { pitch, crop, best: strongest(tried, pitch), tried }
+}
+
+// The attempts from the strongest to the weakest.
+pub fn Rehearsal.ranked(self) -> List<Attempt> {
+  @tried.sorted_by(attempt => rank(attempt, @pitch))
+}
+
+fn strongest(tried: [Attempt], pitch: Pitch) -> Attempt {
+  tried.min_by(attempt => rank(attempt, pitch)) else panic("he always tries the honest chart")
+}
+
+// Between equally strong attempts, the one with fewer tricks comes first.
+fn rank(attempt: Attempt, pitch: Pitch) -> (Tenths, Int) {
+  (-pitch.strength(attempt.seen), attempt.tricks.size)
+}
+
+fn try_out(series: Series, crop: Crop, played: [Trick]) -> Attempt {
+  Attempt { tricks: played, seen: measure.impression(chart.plot(series, crop, played)) }
+}
+
+// Every mix of the usual tricks, including none. An axis can't be both shortened and stretched.
+fn combinations(can_crop: Bool) -> List<List<Trick>> {
+  var found: List<List<Trick>> = [[]]
+  for trick in Trick.all {
+    if trick == :flip or (trick == :crop and not can_crop) { continue }
+    found += found.map(played => played + [trick])
+  }
+
+  found.filter(played => not (played.has(:shorten) and played.has(:stretch)))
+}
+
+fn flipped(played: [Trick]) -> List<Trick> {
+  Trick.all.filter(trick => trick == :flip or played.has(trick))
+}
+
+// Finds the run of records that best sells the claim by itself, preferring a longer one in a tie. A
+// run keeps at least three records and a third of the series. If none can, nothing is cropped.
+fn best_crop(series: Series, pitch: Pitch) -> Crop {
+  claim result.to <= series.records.size
+
+  sizes = measure.sizes(chart.original(series))
+  best = possible_crops(series).min_by(crop => {
+    seen = measure.impression_of_sizes(sizes[crop.from..crop.to])
+    (-pitch.strength(seen), crop.from - crop.to)
+  })
+
+  best else chart.uncropped(series)
+}
+
+fn possible_crops(series: Series) -> List<Crop> {
+  claim every crop in result { crop.to <= series.records.size }
+
+  count = series.records.size
+  var crops = List<Crop>()
+  for kept in max(3, count.ceil_div(3))..count {
+    for from in 0..=count - kept {
+      // No change can be measured from zero.
+      if series.records[from].value.units != 0 { crops.push(Crop { from, to: from + kept }) }
+    }
+  }
+
+  crops
+}
