@@ -40,7 +40,6 @@ pub fn plot(series: Series, crop: Crop, tricks: [Trick]) -> Chart {
     mark.plotted.units == carried + mark.record.value.units
   }
 
-
   // With no tricks, nothing about the chart depends on the crop, not even its axis.
   claim if tricks.is_empty() { is_honest(result, series) }
   claim if tricks.is_empty() {
