@@ -1,0 +1,83 @@
+// Draws a chart in SVG. `shown` says where things are right now, and `chart` what their labels say.
+import ./chart { Chart }
+import ./drawing { Area }
+import ./frame { Frame, Shape }
+import ./series { amount_text }
+
+pub view Picture(chart: Chart, shown: Frame, width: F64, height: F64) {
+  area = drawing.plot_area(width, height, shown)
+
+  <svg viewBox="0 0 {width} {height}" role="img" aria-label={description(chart)}>
+    <Gridlines chart={chart} shown={shown} area={area}/>
+    <g class="marks"><Marks chart={chart} shown={shown} area={area}/></g>
+    <line
+      class="baseline"
+      x1={area.x(0.0)}
+      x2={area.x(1.0)}
+      y1={area.y(shown.base)}
+      y2={area.y(shown.base)}
+    />
+    <Labels chart={chart} shown={shown} area={area}/>
+  </svg>
+}
+
+fn description(chart: Chart) -> Text {
+  kind = if chart.is_inflated { "balloons" } else { "bars" }
+  ends = [chart.marks[0], chart.marks[chart.marks.size - 1]]
+  span = ends.map(mark => "{amount_text(mark.plotted)} in {mark.record.label}").join(" to ")
+  "A chart of {chart.marks.size} {kind}, from {span}"
+}
+
+view Gridlines(chart: Chart, shown: Frame, area: Area) {
+  for tick in shown.ticks key tick.value {
+    level = shown.scale.at(tick.value)
+    if not (-0.02 <= level <= 1.02) { continue }
+    y = area.y(level)
+    <g
+      class="tick"
+      class.suspect={tick.value == chart.axis.base and tick.value != 0}
+      opacity={tick.presence}
+    >
+      <line x1={area.x(0.0)} x2={area.x(1.0)} y1={y} y2={y}/>
+      <text x={area.left - 8.0} y={y} dy="0.35em">{tick.label()}</text>
+    </g>
+  }
+}
+
+// The first and last marks are darker, since the change is measured between them.
+view Marks(chart: Chart, shown: Frame, area: Area) {
+  for position, shape in shown.shapes key position {
+    if shape.presence == 0.0 { continue }
+    is_end = position == chart.start or position == chart.start + chart.marks.size - 1
+    <g class.measured={is_end} opacity={shape.presence}>
+      <path class="mark" d={area.outline(shape, shown)}/>
+      if shown.roundness > 0.0 {
+        for i, share in [0.68, 0.26] key i {
+          stripe = Shape { ..shape, width: shape.width * share }
+          <path class="stripe" d={area.outline(stripe, shown)} opacity={shown.roundness}/>
+        }
+      }
+    </g>
+  }
+}
+
+view Labels(chart: Chart, shown: Frame, area: Area) {
+  dates = area.thinned(chart.marks.map(mark => drawing.clipped(mark.record.label)))
+  values = area.thinned(chart.marks.map(mark => amount_text(mark.plotted)))
+
+  for i in 0..chart.marks.size {
+    shape = shown.shapes.get(chart.start + i) else continue
+    if not (0.0 <= shape.center <= 1.0) { continue }
+    <g opacity={shape.presence}>
+      if dates[i] != "" {
+        <text class="date" x={area.label_x(shape.center, dates[i])} y={area.y(0.0) + 21.0}>
+          {dates[i]}
+        </text>
+      }
+      if values[i] != "" {
+        y = area.y(max(shape.tip, shown.base)) - 6.0
+        <text class="value" x={area.label_x(shape.center, values[i])} y={y}>{values[i]}</text>
+      }
+    </g>
+  }
+}

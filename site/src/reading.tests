@@ -1,0 +1,35 @@
+// Reads the drawing on the stage back out of the page.
+import test_tabs { BrowserTab, css }
+
+pub fn number_in(tab: BrowserTab, selector: Str, attribute: Str) -> F64 {
+  tab.attribute(css(selector), attribute)?.to_float() else panic("that isn't a number")
+}
+
+// The path of each mark, from left to right.
+pub fn outlines(tab: BrowserTab) -> List<Text> {
+  List.filled_by(tab.count(css(".mark")), i => {
+    tab.attribute(css(".marks > :nth-child({i + 1}) .mark"), "d") else panic("a mark has a path")
+  })
+}
+
+// The width and height of each mark, from left to right.
+pub fn mark_sizes(tab: BrowserTab) -> List<(F64, F64)> {
+  outlines(tab).map(path => {
+    var xs = List<F64>(), ys = List<F64>()
+    for word in path.words() {
+      (x, some(y)) = word.cut(',') else continue
+      xs.push(x.to_float() else panic("a point has an x"))
+      ys.push(y.to_float() else panic("a point has a y"))
+    }
+
+    (extent(xs), extent(ys))
+  })
+}
+
+// How tall each mark is drawn, on a scale where the first is `first` tall.
+pub fn heights(tab: BrowserTab, first: F64) -> List<F64> {
+  sizes = mark_sizes(tab)
+  sizes.map(size => (size.1 / sizes[0].1 * first).round())
+}
+
+fn extent(numbers: [F64]) -> F64 { (numbers.max() else 0.0) - (numbers.min() else 0.0) }

@@ -1,0 +1,6 @@
+// The state of the show, and what the audience can do to it.
+import ./act { Act }
+import ./samples
+
+pub var current = Act(samples.all[0])
+pub live chart = @current.chart()
