@@ -1,15 +1,15 @@
-import ./frame
-import ./picture { Picture }
-import ./show
+import ./stage { Stage }
 
 view Page() {
   <main class="dark">
-    <h1>"The Lying Chart Puppet"</h1>
-    <Picture
-      chart={show.chart}
-      shown={frame.of(show.chart, show.current.series)}
-      width={700.0}
-      height={300.0}
-    />
+    <header>
+      <hgroup>
+        <h1>"The Lying Chart Puppet"</h1>
+        <p>"He never changes a number. He doesn’t need to."</p>
+      </hgroup>
+    </header>
+    <div class="theater">
+      <Stage/>
+    </div>
   </main>
 }

@@ -1,5 +1,5 @@
 import test_tabs { css, open_tab }
-import ./reading { heights }
+import ./reading { heights, nose_growth, readings }
 
 with test_tabs
 
@@ -11,4 +11,6 @@ test "the page opens on an honest chart" {
   expect tab.texts(css(".value")) == visits.map(count => count.to_fixed(0))
   expect tab.texts(css(".date")) == List.filled_by(12, i => "{2015 + i}")
   expect tab.texts(css(".tick")) == ["0", "100", "200", "300", "400", "500"]
+  expect readings(tab) == ["+25%", "+25%", "0"]
+  expect nose_growth(tab) == 0.0
 }

@@ -5,6 +5,14 @@ pub fn number_in(tab: BrowserTab, selector: Str, attribute: Str) -> F64 {
   tab.attribute(css(selector), attribute)?.to_float() else panic("that isn't a number")
 }
 
+// The real change, the apparent change and the gap between them.
+pub fn readings(tab: BrowserTab) -> List<Text> { tab.texts(css(".reading")) }
+
+// How far past the ruler's zero the nose reaches.
+pub fn nose_growth(tab: BrowserTab) -> F64 {
+  number_in(tab, ".nose-tip", "x1") - number_in(tab, ".ruler line:first-of-type", "x1")
+}
+
 // The path of each mark, from left to right.
 pub fn outlines(tab: BrowserTab) -> List<Text> {
   List.filled_by(tab.count(css(".mark")), i => {

@@ -1,0 +1,41 @@
+/* Lengths in cqw follow the stage's width, so they keep their places around the puppet's drawing. */
+.stage { container-type: inline-size; overflow: hidden; border: 3px solid #a87b2d; border-radius: 14px; box-shadow: 0 20px 60px #0009; }
+.lying { --mark: var(--lie); }
+
+.scene {
+  position: relative;
+  padding: 20.4cqw 1.6cqw 1.8cqw 22cqw;
+  background:
+    radial-gradient(ellipse 24% 55% at 11% 38%, #ffd98a38, transparent),
+    repeating-linear-gradient(90deg, #2b0d17 0, #45131f 2.4cqw, #2b0d17 4.8cqw);
+}
+
+/* This is the scalloped curtain along the top. */
+.scene::after {
+  content: "";
+  position: absolute;
+  inset: 0 0 auto;
+  height: 2.6cqw;
+  background: radial-gradient(ellipse 52% 100% at 50% 0, #8c1a26 40%, #b72b33 84%, var(--gold) 86% 96%, transparent 99%) 0 0 / 6.25% 100%;
+  filter: drop-shadow(0 3px 3px #0008);
+}
+
+figure { position: relative; margin: 0; padding: 0.7rem 0.75rem 0.3rem; border-radius: 4px; background: var(--paper); color: var(--ink); box-shadow: 0 6px 20px #0008; }
+figcaption { padding-inline: 0.5rem; overflow-wrap: anywhere; }
+h2 { margin: 0; font-family: var(--font-heading); font-size: clamp(1.1rem, 2.8cqw, 2rem); font-weight: 700; line-height: 1.2; color: var(--mark, var(--ink)); }
+.small-print { margin: 0; font-size: 0.85rem; color: var(--faded-ink); }
+
+dl { display: grid; grid-template-columns: repeat(3, minmax(0, 1fr)); gap: 0.5rem; margin: 0; padding: 0.7rem; border-top: 3px solid #a87b2d; background: linear-gradient(#3b2416, #26160e); text-align: center; }
+dl div { display: block; }
+dt { color: var(--paper); font-size: 0.75rem; font-weight: 600; letter-spacing: 0.08em; text-transform: uppercase; }
+dd { margin: 0; color: #cdb9a2; font-size: 0.8rem; }
+.reading { color: #7fd9dd; font-size: clamp(1.05rem, 3.4cqw, 2.4rem); font-weight: 700; line-height: 1.25; font-variant-numeric: tabular-nums; overflow-wrap: anywhere; }
+.lying .apparent .reading { color: #ff8d80; }
+.gap .reading { color: var(--gold); }
+
+@media (max-width: 640px) {
+  .scene { padding: 20.4cqw 2cqw 2cqw; }
+  figure { padding-inline: 0.25rem; }
+  dt { letter-spacing: 0; text-transform: none; }
+  dd { font-size: 0.72rem; line-height: 1.25; }
+}

@@ -1,0 +1,70 @@
+// The theater: the puppet, the chart that he's selling, and the measurements along its front edge.
+import ./frame
+import ./measure { change_text, tenths_text }
+import ./nose
+import ./picture { Picture }
+import ./puppet { Puppet }
+import ./show
+
+// A phone gets a narrower drawing, so that its labels aren't shrunk until they can't be read.
+const phone_query = "(max-width: 640px)"
+var is_phone = Window.matches_media(phone_query)
+
+task follow_window {
+  loop {
+    await Window.wait_for(["resize"])
+    @is_phone = Window.matches_media(phone_query)
+  }
+}
+
+pub view Stage() {
+  <section
+    id="stage"
+    class="stage"
+    class.lying={not show.current.worn.is_empty()}
+    aria-label="Stage"
+  >
+    <div class="scene">
+      <Puppet growth={F64(nose.growth(show.gap))} mood={:honest}/>
+      <Poster/>
+    </div>
+    <Measurements/>
+  </section>
+}
+
+view Poster() {
+  <figure>
+    <figcaption>
+      <h2>{show.current.series.title}</h2>
+      <p class="small-print">{show.current.series.unit}</p>
+    </figcaption>
+    <Picture
+      chart={show.chart}
+      shown={frame.of(show.chart, show.current.series)}
+      width={if @is_phone { 350.0 } else { 680.0 }}
+      height={300.0}
+    />
+  </figure>
+}
+
+view Measurements() {
+  judged_by = if show.chart.is_inflated { "balloon, by area" } else { "bar, by height" }
+
+  <dl>
+    <div class="real">
+      <dt>"Real change"</dt>
+      <dd class="reading">{change_text(measure.real_change(show.current.series))}</dd>
+      <dd>"first figure to last, as entered"</dd>
+    </div>
+    <div class="apparent">
+      <dt>"Apparent change"</dt>
+      <dd class="reading">{change_text(measure.impression(show.chart).change)}</dd>
+      <dd>"first to last {judged_by}"</dd>
+    </div>
+    <div class="gap">
+      <dt>"Nose"</dt>
+      <dd class="reading">{tenths_text(show.gap)}</dd>
+      <dd>"percentage points between them"</dd>
+    </div>
+  </dl>
+}
