@@ -4,9 +4,9 @@ header { display: flex; flex-wrap: wrap; align-items: center; justify-content: s
 h1 { margin: 0; color: var(--gold); font-size: 1.8rem; line-height: 1.1; }
 hgroup p { margin: 0; }
 
-.theater { display: grid; grid-template-columns: minmax(0, 1fr) 21rem; align-items: start; gap: 1rem 1.25rem; }
+.theater { display: grid; grid-template: "stage claims" auto "stage rack" 1fr / minmax(0, 1fr) 21rem; align-items: start; gap: 1rem 1.25rem; }
 
 @media (max-width: 960px) {
   main { padding-inline: 0.6rem; }
-  .theater { grid-template-columns: minmax(0, 1fr); }
+  .theater { grid-template: "claims" "stage" "rack" / minmax(0, 1fr); }
 }

@@ -1,3 +1,4 @@
+import ./controls { ClaimPicker, TrickRack }
 import ./stage { Stage }
 
 view Page() {
@@ -9,7 +10,9 @@ view Page() {
       </hgroup>
     </header>
     <div class="theater">
+      <ClaimPicker/>
       <Stage/>
+      <TrickRack/>
     </div>
   </main>
 }

@@ -1,5 +1,5 @@
-import test_tabs { css, open_tab }
-import ./reading { heights, nose_growth, readings }
+import test_tabs { css, open_tab, wait }
+import ./reading { heights, mark_sizes, nose_growth, number_in, readings }
 
 with test_tabs
 
@@ -13,4 +13,86 @@ test "the page opens on an honest chart" {
   expect tab.texts(css(".tick")) == ["0", "100", "200", "300", "400", "500"]
   expect readings(tab) == ["+25%", "+25%", "0"]
   expect nose_growth(tab) == 0.0
+}
+
+test "he sells a collapse one trick at a time, and his nose grows with each" {
+  tab = open_tab("/")
+  tab.click("Collapsing")
+  expect tab.is_visible("Collapsing, you say? I tried 24 combinations. Watch the best one.")
+  expect heights(tab, 400) == visits
+
+  wait(4s)
+  expect tab.is_visible("Library visits: collapsing?")
+  expect tab.texts(css(".date")) == ["2019", "2020", "2021", "2022"]
+  expect heights(tab, 472) == [472, 458, 441, 425]
+  expect readings(tab) == ["+25%", "−10%", "35"]
+  expect nose_growth(tab) == 140.0
+
+  // The axis now starts at 415.
+  wait(3.5s)
+  expect tab.is_visible("Library visits: collapsing!")
+  expect tab.texts(css(".suspect")) == ["415"]
+  expect heights(tab, 57) == [57, 43, 26, 10]
+  expect readings(tab) == ["+25%", "−82.5%", "107.5"]
+  expect nose_growth(tab) == 266.0
+
+  wait(3.5s)
+  expect readings(tab) == ["+25%", "−96.9%", "121.9"]
+  expect nose_growth(tab) == 280.0
+  expect tab.texts(css(".value")) == ["472", "458", "441", "425"]
+  areas = mark_sizes(tab).map(((width, height)) => width * height)
+  expect (areas[3] / areas[0] - 1.0).round_to(3) == -0.969
+}
+
+test "a running total is drawn and labeled as one" {
+  tab = open_tab("/")
+  tab.click("Soaring")
+  wait(4s)
+  expect tab.is_visible("Visits a week, 2015 to 2026, running total")
+  expect tab.texts(css(".value"))[..3] == ["400", "818", "1,249"]
+  expect readings(tab) == ["+25%", "+1,254.5%", "1,229.5"]
+
+  // The nose ends between the ruler's marks for 1,000 and 10,000.
+  expect tab.texts(css(".ruler text"))[6..8] == ["1,000", "10,000"]
+  marks = [7, 8].map(n => number_in(tab, ".ruler line:nth-of-type({n})", "x1"))
+  expect marks[0] < number_in(tab, ".nose-tip", "x1") < marks[1]
+}
+
+test "a trick morphs the chart gradually, unless the device asks for less motion" {
+  is_reduced = each(false, true)
+  tab = open_tab("/")
+  tab.set_reduced_motion(is_reduced)
+  tab.click("Collapsing")
+  wait(2.6s)
+  expect tab.count(css(".mark")) == (if is_reduced { 4 } else { 12 })
+  expect if is_reduced { nose_growth(tab) == 140.0 } else { 20.0 < nose_growth(tab) < 120.0 }
+}
+
+test "a paused show moves only when the teacher asks" {
+  tab = open_tab("/")
+  tab.click("Collapsing")
+  tab.click("Pause")
+  wait(20s)
+  expect readings(tab)[2] == "0"
+  tab.click("Next trick")
+  wait(20s)
+  expect readings(tab)[2] == "35"
+  tab.click("Resume")
+  wait(20s)
+  expect readings(tab)[2] == "121.9" and not tab.is_visible("Next trick")
+}
+
+test "picking another claim in the middle of a paused trick starts over from the honest chart" {
+  tab = open_tab("/")
+  tab.click("Soaring")
+  wait(2.5s)
+  tab.click("Pause")
+  tab.click("Holding steady")
+  wait(1.9s)
+  expect heights(tab, 400) == visits
+
+  // The flattest four years are 455, 472, 458 and 441, and the axis starts at −5,000.
+  wait(10s)
+  expect tab.texts(css(".value")) == ["455", "472", "458", "441"]
+  expect readings(tab) == ["+25%", "−0.3%", "25.3"]
 }

@@ -10,6 +10,8 @@ pub fn Axis.height_of(self, value: Int) -> Int {
   if @is_flipped { @base - value } else { value - @base }
 }
 
+pub fn Axis.is_shortened(self) -> Bool { @low > 0 }
+
 // The values to label. The base is always one of them, so a careful reader can spot the trick.
 pub fn Axis.ticks(self) -> List<Int> {
   var values: List<Int> = [@base]

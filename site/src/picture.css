@@ -1,5 +1,6 @@
 svg { display: block; width: 100%; font-size: 13px; font-variant-numeric: tabular-nums; }
 text { fill: var(--faded-ink); text-anchor: middle; }
+.thumbnail { fill: var(--truth); }
 
 .tick line { stroke: #e2d7bf; }
 .tick text { text-anchor: end; }

@@ -2,7 +2,7 @@
 import ./chart { Chart }
 import ./drawing { Area }
 import ./frame { Frame, Shape }
-import ./series { amount_text }
+import ./series { Series, amount_text }
 
 pub view Picture(chart: Chart, shown: Frame, width: F64, height: F64) {
   area = drawing.plot_area(width, height, shown)
@@ -18,6 +18,16 @@ pub view Picture(chart: Chart, shown: Frame, width: F64, height: F64) {
       y2={area.y(shown.base)}
     />
     <Labels chart={chart} shown={shown} area={area}/>
+  </svg>
+}
+
+// The original chart in miniature, for comparing with what's on the stage.
+pub view Thumbnail(series: Series) {
+  honest = frame.of(chart.original(series), series)
+  area = Area { left: 0.0, top: 0.0, width: 150.0, height: 80.0 }
+
+  <svg class="thumbnail" viewBox="0 0 {area.width} {area.height}">
+    for i, shape in honest.shapes key i { <path d={area.outline(shape, honest)}/> }
   </svg>
 }
 

@@ -1,8 +1,37 @@
 // The state of the show, and what the audience can do to it.
 import ./act { Act }
 import ./measure
+import ./rehearsal { Pitch }
 import ./samples
 
+// The first wait lets an earlier lie melt away. The second leaves time to see each trick and read
+// what he says about it.
+const wait_before_first_trick = 2s
+const wait_between_tricks = 3.5s
+
 pub var current = Act(samples.all[0])
+pub var is_paused = false
+
 pub live chart = @current.chart()
 pub live gap = measure.gap(@chart, @current.series)
+
+task perform {
+  run while not @current.waiting.is_empty() and not @is_paused
+  restart on @current
+
+  loop {
+    await sleep(
+      if @current.beat == :opening { wait_before_first_trick } else { wait_between_tricks }
+    )
+    @current.play_next()
+  }
+}
+
+pub fn sell(pitch: Pitch) {
+  @current.sell(pitch)
+  @is_paused = false
+}
+
+pub fn toggle_pause() { @is_paused = not @is_paused }
+
+pub fn play_next() { @current.play_next() }

@@ -1,5 +1,5 @@
 /* Lengths in cqw follow the stage's width, so they keep their places around the puppet's drawing. */
-.stage { container-type: inline-size; overflow: hidden; border: 3px solid #a87b2d; border-radius: 14px; box-shadow: 0 20px 60px #0009; }
+.stage { grid-area: stage; container-type: inline-size; overflow: hidden; border: 3px solid #a87b2d; border-radius: 14px; box-shadow: 0 20px 60px #0009; }
 .lying { --mark: var(--lie); }
 
 .scene {
@@ -20,6 +20,12 @@
   filter: drop-shadow(0 3px 3px #0008);
 }
 
+.speech { position: absolute; top: 4cqw; left: 19cqw; max-width: 79cqw; margin: 0; padding: 1cqw 1.8cqw; border-radius: 2.2cqw; background: white; color: var(--ink); font: italic 2.05cqw / 1.2 var(--font-heading); }
+.speech::before { content: ""; position: absolute; bottom: -1.8cqw; left: -1.4cqw; width: 4.6cqw; height: 2.9cqw; background: white; clip-path: polygon(45% 0, 100% 35%, 0 100%); }
+
+.original { position: absolute; bottom: 2.4cqw; left: 2cqw; width: 18cqw; padding: 1cqw 1cqw 0.5cqw; border-radius: 3px; background: var(--paper); color: var(--ink); font: 700 1.7cqw / 1.7 var(--font-heading); text-align: center; rotate: -3deg; opacity: 0; transition: opacity 0.9s; }
+.lying .original { opacity: 1; }
+
 figure { position: relative; margin: 0; padding: 0.7rem 0.75rem 0.3rem; border-radius: 4px; background: var(--paper); color: var(--ink); box-shadow: 0 6px 20px #0008; }
 figcaption { padding-inline: 0.5rem; overflow-wrap: anywhere; }
 h2 { margin: 0; font-family: var(--font-heading); font-size: clamp(1.1rem, 2.8cqw, 2rem); font-weight: 700; line-height: 1.2; color: var(--mark, var(--ink)); }
@@ -34,7 +40,10 @@ dd { margin: 0; color: #cdb9a2; font-size: 0.8rem; }
 .gap .reading { color: var(--gold); }
 
 @media (max-width: 640px) {
-  .scene { padding: 20.4cqw 2cqw 2cqw; }
+  .scene { padding: 42cqw 2cqw 2cqw; }
+  .speech { top: 22cqw; left: 24cqw; max-width: 74cqw; padding: 2cqw 3cqw; font-size: 3.8cqw; }
+  .speech::before { top: -1.8cqw; scale: 1 -1; }
+  .original { display: none; }
   figure { padding-inline: 0.25rem; }
   dt { letter-spacing: 0; text-transform: none; }
   dd { font-size: 0.72rem; line-height: 1.25; }

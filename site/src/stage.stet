@@ -1,9 +1,9 @@
 // The theater: the puppet, the chart that he's selling, and the measurements along its front edge.
-import ./frame
 import ./measure { change_text, tenths_text }
-import ./nose
-import ./picture { Picture }
-import ./puppet { Puppet }
+import ./motion
+import ./picture { Picture, Thumbnail }
+import ./puppet { Mood, Puppet }
+import ./script
 import ./show
 
 // A phone gets a narrower drawing, so that its labels aren't shrunk until they can't be read.
@@ -17,6 +17,12 @@ task follow_window {
   }
 }
 
+live mood: Mood = match show.current.beat {
+  _ if show.current.worn.is_empty() => :honest
+  :pulled(_) => :caught
+  else => :sly
+}
+
 pub view Stage() {
   <section
     id="stage"
@@ -25,8 +31,12 @@ pub view Stage() {
     aria-label="Stage"
   >
     <div class="scene">
-      <Puppet growth={F64(nose.growth(show.gap))} mood={:honest}/>
+      <Puppet growth={motion.growth} mood={@mood}/>
+      <p class="speech" role="status">{script.speech(show.current)}</p>
       <Poster/>
+      <div class="original" aria-hidden="true">
+        <Thumbnail series={show.current.series}/>"The honest chart"
+      </div>
     </div>
     <Measurements/>
   </section>
@@ -35,12 +45,12 @@ pub view Stage() {
 view Poster() {
   <figure>
     <figcaption>
-      <h2>{show.current.series.title}</h2>
-      <p class="small-print">{show.current.series.unit}</p>
+      <h2>{script.headline(show.current)}</h2>
+      <p class="small-print">{script.small_print(show.current)}</p>
     </figcaption>
     <Picture
       chart={show.chart}
-      shown={frame.of(show.chart, show.current.series)}
+      shown={motion.shown}
       width={if @is_phone { 350.0 } else { 680.0 }}
       height={300.0}
     />
