@@ -2,6 +2,7 @@
 import icons { Icon }
 import ./rehearsal { Pitch }
 import ./show
+import ./tag { Tag }
 
 pub view ClaimPicker() {
   <section class="claims">
@@ -24,8 +25,34 @@ pub view ClaimPicker() {
 pub view TrickRack() {
   <section class="rack" tabindex="-1">
     <h2><span class="step">"2"</span>"Pull off his tricks"</h2>
-    if not show.current.waiting.is_empty() { <Playback/> }
+    <div class="prompt"><Prompt/></div>
+    <ol>
+      for trick in show.current.plan key trick.name { <Tag trick={trick}/> }
+    </ol>
   </section>
+}
+
+view Prompt() {
+  if show.current.rehearsal is none {
+    <p class="hint">
+      "He’ll crop the dates, cut the axis, add things up and inflate the symbols to sell your claim. The further the picture strays from the truth, the longer his nose grows."
+    </p>
+    <p class="hint">
+      "Each trick he plays will hang here by a cord. Pull them all to get your chart back."
+    </p>
+  } else if not show.current.waiting.is_empty() {
+    <Playback/>
+  } else if show.current.plan.is_empty() {
+    <p class="hint">"There’s nothing to pull off. Try another claim."</p>
+  } else if show.current.worn.is_empty() {
+    <p class="restored">
+      <strong>"Chart restored"</strong>"Every record is back at its true size."
+    </p>
+  } else {
+    <p class="hint">
+      "Which trick is doing the most work? Guess, then pull its cord and watch his nose."
+    </p>
+  }
 }
 
 view Playback() {

@@ -3,6 +3,7 @@ import ./act { Act }
 import ./measure
 import ./rehearsal { Pitch }
 import ./samples
+import ./tricks { Trick }
 
 // The first wait lets an earlier lie melt away. The second leaves time to see each trick and read
 // what he says about it.
@@ -35,3 +36,7 @@ pub fn sell(pitch: Pitch) {
 pub fn toggle_pause() { @is_paused = not @is_paused }
 
 pub fn play_next() { @current.play_next() }
+
+pub fn pull_off(trick: Trick) { @current.pull_off(trick) }
+
+pub fn put_back(trick: Trick) { @current.put_back(trick) }

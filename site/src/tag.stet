@@ -1,0 +1,98 @@
+// A trick's tag, which says what the trick does and has a cord to pull it off by.
+import ./chart { Chart }
+import ./script
+import ./series { Amount, Record, amount_text }
+import ./show
+import ./tricks { Trick }
+
+// These are how far the cord has to be dragged to pull a trick off, and how far it will stretch.
+const pull_distance = 20.0
+const longest_stretch = 70.0
+
+pub view Tag(trick: Trick) {
+  if show.current.waiting.has(trick) {
+    <li class="tag waiting">"Still up his sleeve…"</li>
+  } else if show.current.worn.has(trick) {
+    <li class="tag worn">
+      <Cord trick={trick}/>
+      <h3>{trick.title}</h3>
+      <p>{explanation(trick, show.chart)}</p>
+      if trick == :crop { <HiddenRecords records={show.chart.hidden}/> }
+    </li>
+  } else {
+    <li class="tag pulled"><h3>{trick.title}</h3><PutBack trick={trick}/></li>
+  }
+}
+
+fn explanation(trick: Trick, chart: Chart) -> Text {
+  base = amount_text(Amount.units(chart.axis.base))
+  match trick {
+    :crop => "Shows only {script.dates_shown(chart)}."
+    :total => "Adds each figure to those before it, so only {chart.marks[0].record.label} shows its own. No record is left out."
+    :flip => "Puts {base} at the bottom, so bigger figures look smaller. No record is left out."
+    :shorten if not chart.axis.is_shortened() =>
+      "Does nothing just now, since a figure is too low to cut the axis under it."
+    :shorten => "Starts at {base} instead of 0, so differences look bigger. No record is left out."
+    :stretch => "Starts at {base} instead of 0, so differences look smaller. No record is left out."
+    :inflate => "Balloons grow wider as well as taller, and your eye judges their area. No record is left out."
+  }
+}
+
+view HiddenRecords(records: [Record]) {
+  <p><strong>"It hides {records.size.with_noun("record", "records")}:"</strong></p>
+  <ul class="hidden-records" tabindex="0" aria-label="Hidden records">
+    for i, record in records key i {
+      <li>"{record.label}: "<b>{amount_text(record.value)}</b></li>
+    }
+  </ul>
+}
+
+// A plain click pulls the cord too, so it works from a keyboard.
+view Cord(trick: Trick) {
+  var grabbed_at: F64? = none
+  var stretch = 0.0
+
+  fn pull() {
+    show.pull_off(trick)
+    Window.focus("put-back-{trick.name}")
+  }
+
+  fn let_go() {
+    @grabbed_at = none
+    @stretch = 0.0
+  }
+
+  <button
+    id="pull-{trick.name}"
+    class="plain cord"
+    class.held={@grabbed_at is not none}
+    aria-label="Pull off {trick.title}"
+    on.click={pull()}
+    on.pointerdown={if event.button == 0 { @grabbed_at = event.client_y }}
+    on.pointermove={
+      if @grabbed_at is some(y) { @stretch = (event.client_y - y).clamp(0.0, longest_stretch) }
+    }
+    on.pointerup={if @stretch >= pull_distance { pull() } else { let_go() }}
+    on.pointercancel={let_go()}
+  >
+    <span class="rope" style.padding-top="{14.0 + @stretch}px">
+      <span class="ring">"Pull"</span>
+    </span>
+  </button>
+}
+
+view PutBack(trick: Trick) {
+  fn put_back() {
+    show.put_back(trick)
+    Window.focus("pull-{trick.name}")
+  }
+
+  <button
+    id="put-back-{trick.name}"
+    class="small ghost"
+    aria-label="Put back {trick.title}"
+    on.click={put_back()}
+  >
+    "Put back"
+  </button>
+}
