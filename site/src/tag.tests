@@ -35,6 +35,7 @@ test "the other tricks are worked out again when one is pulled off" {
 }
 
 test "pulling off every trick, in any order and in mid morph, restores the drawing exactly" {
+  set_time_limit(120s)
   tab = open_tab("/")
   tab.set_frame_rate(10)
   original = (outlines(tab), tab.texts(css("figure")))

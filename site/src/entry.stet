@@ -1,0 +1,109 @@
+// Reads figures that were typed, or pasted from a spreadsheet. Anything that could be read in two
+// ways, or would have to be rounded, is refused rather than guessed at.
+import csv
+import ./series { Amount, Figure, Record, Series, amount_text, max_records }
+
+pub data Problem { message: Text }
+
+// `headings` has the cells of a first row that was skipped because it names the columns.
+pub data Reading { series: Series, headings: List<Text> }
+
+data Row { line: Int, cells: List<Text> }
+
+pub fn read(title: Str, unit: Str, text: Str) -> Reading fails Problem {
+  separator = separator_of(text)
+  var rows = split_rows(text, separator)
+  headings: List<Text> = if rows.first() is some(first) and is_heading(first) {
+    rows.remove(0).cells
+  } else {
+    []
+  }
+
+  records = rows.map(row => read_record(row, separator))
+
+  if records.size < 2 {
+    fail Problem { message: "Enter at least two records, one on each line." }
+  }
+
+  if records.size > max_records {
+    fail Problem { message: "That’s {records.size} records, and the chart holds {max_records}." }
+  }
+
+  if records[0].value == 0 {
+    fail Problem { message: "The first figure can’t be 0, since change is a percentage of it." }
+  }
+
+  name = if title.is_blank() { "Our figures" } else { title.trim() }
+  Reading { series: Series { title: name, unit: unit.trim(), records }, headings }
+}
+
+// Writes records in a form that `read` reads back.
+pub fn write(records: [Record]) -> Text {
+  records.map(record => "{quoted(record.label)}, {plain(record.value)}").join("\n")
+}
+
+fn plain(value: Figure) -> Text { amount_text(value).replace(",", "").replace("−", "-") }
+
+fn quoted(label: Str) -> Text {
+  if not label.bytes.any(byte => byte is ',' | ';' | '\t' | '"' | '\n' | '\r') { return label }
+  "\"{label.replace("\"", "\"\"")}\""
+}
+
+// A tab or a semicolon outside quotes wins over a comma, which may be part of a date or a number.
+fn separator_of(text: Str) -> csv.Separator {
+  var is_quoted = false, has_semicolon = false
+  for byte in text.trim().bytes {
+    if byte == '"' { is_quoted = not is_quoted }
+    if is_quoted { continue }
+    if byte == '\t' { return '\t' }
+    if byte == ';' { has_semicolon = true }
+  }
+
+  if has_semicolon { ';' } else { ',' }
+}
+
+fn split_rows(text: Str, separator: csv.Separator) -> List<Row> {
+  var reader = csv.reader(csv.repair(text, separator), separator)
+  var rows = List<Row>()
+  loop {
+    has_row = reader.next() catch error {
+      fail on_line(error.line, "has a stray quote or line break.")
+    }
+
+    if not has_row { return rows }
+    var cells: List<Text> = reader.row.map(cell => Text(cell.trim()))
+    while cells.last() == "" { _ = cells.pop() }
+    if not cells.is_empty() { rows.push(Row { line: reader.line, cells }) }
+  }
+}
+
+fn is_heading(row: Row) -> Bool {
+  row.cells.size == 2 and not row.cells.join("").bytes.any(byte => byte.is_digit())
+}
+
+fn read_record(row: Row, separator: csv.Separator) -> Record {
+  if row.cells.size > 2 {
+    fail on_line(row.line, "has more than two columns. Write 1200 rather than 1,200.")
+  }
+
+  if row.cells.size < 2 or row.cells[0] == "" {
+    fail on_line(row.line, "needs a date and then a figure, as in “2026, 450”.")
+  }
+
+  // Where cells are split by semicolons, a comma is usually a decimal mark.
+  typed = row.cells[1].replace("−", "-")
+  digits = if separator != ';' and has_thousands(typed) { typed.replace(",", "") } else { typed }
+  amount = Amount.read(digits)
+    else fail on_line(row.line, "needs a plain number such as 1200.5, with up to three decimals.")
+  value = Figure.of(amount) else fail on_line(row.line, "is beyond 100 billion. Use a bigger unit.")
+  Record { label: row.cells[0], value }
+}
+
+// Whether a number's commas all mark thousands, as in 12,345.6.
+fn has_thousands(number: Str) -> Bool {
+  (whole, fraction) = number.cut('.')
+  count = whole.replace(",", "").to_int() else return false
+  count.with_commas() == whole and not (fraction else "").has(',')
+}
+
+fn on_line(line: Int, complaint: Str) -> Problem { Problem { message: "Line {line} {complaint}" } }

@@ -1,0 +1,42 @@
+import ./helpers { series_from }
+
+// Each record that's read from the text, or else the complaint about it.
+fn outcome(text: Str) -> Text {
+  reading = read("", "", text) catch problem { return problem.message }
+  reading.series.records.map(record => "{record.label}={plain(record.value)}").join(" ")
+}
+
+expect outcome("2001, 5\n\n 2002 ,−7.25 \n") == "2001=5 2002=-7.25"
+
+expect outcome("May 1, 2026\t1,200\t\r\nMay 2, 2026\t12,345.6\t\r\n")
+  == "May 1, 2026=1200 May 2, 2026=12345.6"
+
+expect outcome("Year;Sales\n2001;5\n2002;0") == "2001=5 2002=0"
+expect outcome("a,\"-1,200\"\na,3") == "a=-1200 a=3"
+
+expect outcome("") == "Enter at least two records, one on each line."
+expect outcome("a, 0\nb, 1").starts_with("The first figure can’t be 0")
+expect outcome("a, 1\n".repeat(120)).starts_with("a=1")
+expect outcome("a, 1\n".repeat(121)) == "That’s 121 records, and the chart holds 120."
+expect outcome("a, 1\n\nb, 1,200").starts_with("Line 3 has more than two columns.")
+expect outcome("a, 1\nb 2").starts_with("Line 2 needs a date and then a figure")
+expect outcome("a, 1\n\"b, 2").starts_with("Line 2 has a stray quote")
+expect outcome("a, 1\nb, 100000000000.001").starts_with("Line 2 is beyond 100 billion.")
+
+test "a figure is refused rather than rounded or guessed at" {
+  line = each("b\t1.2345", "b\t1,5", "b\t0,125", "b\t1.200,5", "b\t12%", "b\tn/a")
+  expect outcome("a\t1\n{line}").starts_with("Line 2 needs a plain number")
+  expect outcome("a;1\nb;1,200").starts_with("Line 2 needs a plain number")
+}
+
+test "a first record with a missing figure isn't mistaken for headings" {
+  expect outcome("2001, n/a\n2002, 5\n2003, 6").starts_with("Line 1 needs a plain number")
+}
+
+test "what's written reads back the same" (first: Figure, middle: List<Figure>, last: Figure) {
+  var entered = series_from(first, middle, last)
+  entered.records[0].label = each("May", "May 1, 2026", "a;b", "the \"big\" day", "a\tb")
+  expect read(entered.title, entered.unit, write(entered.records)).series == entered
+}
+
+test "no text makes the reader panic" (text: Text) { expect outcome(text) != "" }
