@@ -1,5 +1,8 @@
+import widgets/dialog
+import widgets/toasts
 import ./controls { ClaimPicker, TrickRack }
 import ./stage { Stage }
+import ./toolbar { Toolbar }
 
 view Page() {
   <main class="dark">
@@ -8,11 +11,14 @@ view Page() {
         <h1>"The Lying Chart Puppet"</h1>
         <p>"He never changes a number. He doesn’t need to."</p>
       </hgroup>
+      <Toolbar/>
     </header>
     <div class="theater">
       <ClaimPicker/>
       <Stage/>
       <TrickRack/>
     </div>
+    <dialog.ConfirmDialog/>
+    <toasts.ToastList/>
   </main>
 }

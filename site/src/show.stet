@@ -3,6 +3,8 @@ import ./act { Act }
 import ./measure
 import ./rehearsal { Pitch }
 import ./samples
+import ./series { Series }
+import ./shelf
 import ./tricks { Trick }
 
 // The first wait lets an earlier lie melt away. The second leaves time to see each trick and read
@@ -10,7 +12,7 @@ import ./tricks { Trick }
 const wait_before_first_trick = 2s
 const wait_between_tricks = 3.5s
 
-pub var current = Act(samples.all[0])
+pub var current = Act(shelf.saved.last() else samples.all[0])
 pub var is_paused = false
 
 pub live chart = @current.chart()
@@ -27,6 +29,8 @@ task perform {
     @current.play_next()
   }
 }
+
+pub fn open(series: Series) { @current = Act(series) }
 
 pub fn sell(pitch: Pitch) {
   @current.sell(pitch)

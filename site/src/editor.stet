@@ -1,0 +1,112 @@
+// The dialog in which a teacher enters figures.
+import icons { Icon }
+import uploads
+import widgets/dialog
+import widgets/toasts
+import ./entry { Reading }
+import ./picture { Thumbnail }
+import ./series { Series }
+import ./shelf
+
+data Draft { title: Text = "", unit: Text = "", lines: Text = "" }
+type Outcome = ready(Reading) | refused(Text)
+
+fn draft_of(start: Series?) -> Draft {
+  figures = start else return Draft {}
+  Draft { title: figures.title, unit: figures.unit, lines: entry.write(figures.records) }
+}
+
+fn Draft.outcome(self) -> Outcome {
+  reading = entry.read(@title, @unit, @lines) catch problem { return :refused(problem.message) }
+  :ready(reading)
+}
+
+pub view Editor(start: Series?, on.finish: Series, on.close) {
+  var draft = draft_of(start)
+  live outcome = @draft.outcome()
+
+  action close() {
+    skip if running
+
+    is_untouched = @draft == draft_of(start)
+    if is_untouched
+        or await dialog.confirm(
+          "Discard what you’ve typed?",
+          accept: "Discard",
+          decline: "Keep editing",
+        ) {
+      await on.close()
+    }
+  }
+
+  <dialog.Dialog aria-label="Your figures" on.close={close()}>
+    <form on.submit={if @outcome is :ready(reading) { on.finish(reading.series) }}>
+      <h2>"Your figures"</h2>
+      <div class="names">
+        <label>
+          "Title" <input maxlength="60" placeholder="Ice cream sales" value={edit @draft.title}/>
+        </label>
+        <label>
+          "Unit" <input maxlength="40" placeholder="Cones a day" value={edit @draft.unit}/>
+        </label>
+      </div>
+      <label>
+        "Records"
+        <textarea
+          aria-label="Records"
+          spellcheck="false"
+          placeholder="May, 120\nJune, 145\nJuly, 138"
+          value={edit @draft.lines}
+        ></textarea>
+        <small>
+          "A date and a figure on each line, oldest first. You can paste two columns from a spreadsheet."
+        </small>
+      </label>
+      <div class="verdict" role="status">
+        if not @draft.lines.is_blank() { <Verdict outcome={@outcome}/> }
+      </div>
+      <footer>
+        <OpenFile on.open={@draft.lines = value}/>
+        <button type="button" on.click={close()}>"Cancel"</button>
+        <button class="primary" disabled={@outcome is :refused(_)}>"Draw the chart"</button>
+      </footer>
+    </form>
+  </dialog.Dialog>
+}
+
+view Verdict(outcome: Outcome) {
+  match outcome {
+    :refused(message) => <p class="danger">{message}</p>
+    :ready(reading) => {
+      title = reading.series.title
+      <div class="preview"><Thumbnail series={reading.series}/></div>
+      <p>
+        "{reading.series.records.size} records."
+        if not reading.headings.is_empty() {
+          " “{reading.headings.join(", ")}” is skipped as a heading."
+        }
+        if shelf.saved.any(other => other.title == title) { " This replaces your saved “{title}”." }
+      </p>
+    }
+  }
+}
+
+view OpenFile(on.open: Text) {
+  action open(file: File) {
+    restart if running
+
+    match await Files.read_text(file) {
+      some(text) => await on.open(text)
+      none => toasts.show("That file isn’t text. Save it as CSV (UTF-8) first.", kind: :error)
+    }
+  }
+
+  <uploads.FileButton
+    class="ghost"
+    accept=".csv,.tsv,.txt"
+    multiple={false}
+    on.files={for file in value { open(file) }}
+  >
+    <Icon name={icons.file_up}/>"Open a CSV"
+  </uploads.FileButton>
+}

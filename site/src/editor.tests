@@ -1,0 +1,87 @@
+import test_tabs { BrowserTab, css, open_tab, wait }
+import ./reading { heights, nose_growth, readings }
+
+with test_tabs
+
+fn fill_in(tab: BrowserTab, title: Str, lines: Str) {
+  tab.click("Enter your own")
+  tab.type("Title", title)
+  tab.type("Records", lines)
+}
+
+test "figures entered in mid show end the show, and are still there after a reload" {
+  tab = open_tab("/")
+  tab.click("Soaring")
+  wait(2.5s)
+  fill_in(tab, "Cones", "May, 120\nJune, -30\nJuly, 90.5")
+  tab.click("Draw the chart")
+  wait(10s)
+  expect readings(tab) == ["−24.6%", "−24.6%", "0"] and nose_growth(tab) == 0.0
+  expect heights(tab, 240) == [240, 60, 181]
+
+  tab.reload()
+  expect tab.texts(css(".value")) == ["120", "−30", "90.5"]
+  tab.click("Edit")
+  expect tab.value("Records") == "May, 120\nJune, -30\nJuly, 90.5"
+  expect tab.is_visible("3 records. This replaces your saved “Cones”.")
+}
+
+test "a mistake is pointed out, and nothing can be drawn until it's mended" {
+  tab = open_tab("/")
+  fill_in(tab, "Cones", "May, 120\nJune, lots")
+  expect tab.has_text(css(".verdict"), "Line 2 needs a plain number")
+  expect tab.is_disabled("Draw the chart")
+  tab.type("Records", "May, 120\nJune, 130")
+  expect not tab.is_disabled("Draw the chart")
+}
+
+test "a half-filled form isn't thrown away without asking" {
+  tab = open_tab("/")
+  fill_in(tab, "Cones", "May, 120")
+  tab.press("escape")
+  tab.click("Keep editing")
+  expect tab.value("Records") == "May, 120"
+  tab.click("Cancel")
+  tab.click("Discard")
+  expect not tab.is_visible("Draw the chart") and tab.is_visible("Library visits")
+}
+
+test "a CSV file fills in the records" {
+  tab = open_tab("/")
+  tab.click("Enter your own")
+  tab.add_file("cones.csv", "text/csv", "\u{feff}Month,Cones\r\nMay,4\r\nJune,5\r\n".bytes)
+  tab.type(css("input[type=file]"), "cones.csv")
+  expect tab.is_visible("2 records. “Month, Cones” is skipped as a heading.")
+}
+
+test "saved figures can be chosen beside the samples, forgotten, and brought back" {
+  tab = open_tab("/")
+  fill_in(tab, "Cones", "May, 4\nJune, 6")
+  tab.click("Draw the chart")
+  tab.click("Choose figures")
+  tab.click("Forget “Cones”")
+  tab.click("Choose figures")
+  expect not tab.is_visible("Cones (yours)")
+  tab.click("Bicycle thefts (made up)")
+  expect readings(tab)[0] == "−40%"
+  tab.click("Undo")
+  tab.click("Choose figures")
+  tab.click("Cones (yours)")
+  expect readings(tab)[0] == "+50%"
+}
+
+test "figures are drawn even if they can't be saved" {
+  tab = open_tab("/")
+  tab.set_storage_full(true)
+  fill_in(tab, "Cones", "May, 4\nJune, 6")
+  tab.click("Draw the chart")
+  expect readings(tab)[0] == "+50%"
+}
+
+test "two tabs keep each other's figures" {
+  tabs = [open_tab("/"), open_tab("/")]
+  for i, tab in tabs { fill_in(tab, "Class {i}", "May, 4\nJune, 6") }
+  for tab in tabs { tab.click("Draw the chart") }
+  tabs[0].click("Choose figures")
+  expect tabs[0].is_visible("Class 0 (yours)") and tabs[0].is_visible("Class 1 (yours)")
+}

@@ -1,0 +1,63 @@
+// The buttons for choosing, entering and editing figures.
+import icons { Icon }
+import widgets/menus
+import widgets/toasts
+import ./editor { Editor }
+import ./samples
+import ./series { Series }
+import ./shelf
+import ./show
+
+type Editing = closed | open(start: Series?)
+
+pub view Toolbar() {
+  var editing = Editing.closed
+
+  fn finish(entered: Series) {
+    shelf.save(entered)
+    show.open(entered)
+    @editing = :closed
+  }
+
+  <div class="row">
+    <FiguresMenu/>
+    <button on.click={@editing = :open(show.current.series)}>
+      <Icon name={icons.pencil}/>"Edit"
+    </button>
+    <button class="primary" on.click={@editing = :open(none)}>
+      <Icon name={icons.plus}/>"Enter your own"
+    </button>
+  </div>
+  if @editing is :open(start) {
+    <Editor start={start} on.finish={finish(value)} on.close={@editing = :closed}/>
+  }
+}
+
+view FiguresMenu() {
+  <menus.Menu>
+    view label() { "Choose figures" <Icon name={icons.chevron_down}/> }
+    for i, own in shelf.saved key i { <Choice series={own} note="yours"/> }
+    for i, sample in samples.all key i { <Choice series={sample} note="made up"/> }
+    if shelf.saved.has(show.current.series) {
+      <hr/>
+      <menus.MenuItem on.click={forget(show.current.series)}>
+        "Forget “{show.current.series.title}”"
+      </menus.MenuItem>
+    }
+  </menus.Menu>
+}
+
+view Choice(series: Series, note: Str) {
+  <menus.RadioItem checked={series == show.current.series} on.click={show.open(series)}>
+    "{series.title} " <small class="muted">"({note})"</small>
+  </menus.RadioItem>
+}
+
+action forget(series: Series) {
+  overlap if running
+
+  shelf.forget(series)
+  if await toasts.show_with_button("“{series.title}” is no longer saved.", "Undo") {
+    shelf.save(series)
+  }
+}
