@@ -1,5 +1,6 @@
 import widgets/dialog
 import widgets/toasts
+import ./backstage { Backstage }
 import ./controls { ClaimPicker, TrickRack }
 import ./stage { Stage }
 import ./toolbar { Toolbar }
@@ -18,6 +19,7 @@ view Page() {
       <Stage/>
       <TrickRack/>
     </div>
+    <Backstage/>
     <dialog.ConfirmDialog/>
     <toasts.ToastList/>
   </main>

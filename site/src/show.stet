@@ -37,6 +37,12 @@ pub fn sell(pitch: Pitch) {
   @is_paused = false
 }
 
+// Performs one of the other combinations that he tried.
+pub fn replay(plan: [Trick]) {
+  @current.begin(plan)
+  @is_paused = false
+}
+
 pub fn toggle_pause() { @is_paused = not @is_paused }
 
 pub fn play_next() { @current.play_next() }

@@ -1,0 +1,112 @@
+// Two tables that let a class check the puppet: what became of each record, and what else he tried.
+import fields
+import extra/data_table
+import ./measure { Tenths, change_text, tenths_text }
+import ./rehearsal { Attempt, Pitch, Rehearsal }
+import ./series { amount_text, max_records }
+import ./show
+
+data RecordRow { position: Int, date: Text, entered: Text, plotted: Text? }
+RecordRow is fields.Fields
+
+data AttemptRow { rank: Int, tricks: Text, score: Text }
+AttemptRow is fields.Fields
+
+const one_page = data_table.Query { page_size: max_records }
+
+// Both tables are in an order that means something, so neither can be sorted.
+fn column(field: Str, label: Str, numeric: Bool = false) -> data_table.Column {
+  data_table.column(field, label, sortable: false, numeric: numeric)
+}
+
+pub view Backstage() {
+  <div class="backstage">
+    <section class="ledger">
+      <h2>"Check his figures"</h2>
+      <p>"Every record as it was entered, beside what’s on the chart now."</p>
+      <Ledger/>
+    </section>
+    <section class="notebook">
+      <h2>"Read his notebook"</h2>
+      if show.current.rehearsal is some(found) {
+        <p>"The {found.tried.size} combinations he tried, strongest first. Watch any of them."</p>
+        <Notebook found={found}/>
+      } else {
+        <p>"It’s blank until you pick a claim. Then it lists every combination he tried."</p>
+      }
+    </section>
+  </div>
+}
+
+fn record_row(position: Int) -> RecordRow {
+  record = show.current.series.records[position]
+  plotted = show.chart.mark_at(position).map(mark => amount_text(mark.plotted))
+  RecordRow { position, date: record.label, entered: amount_text(record.value), plotted }
+}
+
+view Ledger() {
+  live rows = List.filled_by(show.current.series.records.size, position => record_row(position))
+  live columns = [
+    column("date", "Date"),
+    column("entered", "Entered", numeric: true),
+    column(
+      "plotted",
+      if show.current.worn.has(:total) { "Running total" } else { "On the chart" },
+      numeric: true,
+    ),
+  ]
+  live table = data_table.table(@rows, row => "{row.position}", @columns, query: one_page)
+
+  <data_table.Table table={@table} label="Records entered" cards={false} class="rows">
+    view cell(row, field) {
+      if field == "plotted" and row.plotted is none {
+        <span class="badge danger">"Hidden"</span>
+      } else {
+        {@table.cell_text(row, field)}
+      }
+    }
+  </data_table.Table>
+}
+
+fn attempt_row(rank: Int, attempt: Attempt, pitch: Pitch) -> AttemptRow {
+  titles = attempt.tricks.map(trick => trick.title)
+  AttemptRow {
+    rank,
+    tricks: if titles.is_empty() { "No tricks" } else { titles.join(" + ") },
+    score: if pitch == :steady {
+      "{tenths_text(attempt.seen.spread)}%"
+    } else {
+      change_text(attempt.seen.change)
+    },
+  }
+}
+
+view Notebook(found: Rehearsal) {
+  live ranked = found.ranked()
+  live rows = List.filled_by(@ranked.size, i => attempt_row(i + 1, @ranked[i], found.pitch))
+  live columns = [
+    column("tricks", "Tricks"),
+    column("score", if found.pitch == :steady { "Varies by" } else { "Looks like" }, numeric: true),
+    data_table.actions_column("Watch", width: 84),
+  ]
+  live table = data_table.table(@rows, row => row.tricks, @columns, query: one_page)
+
+  fn watch(rank: Int) {
+    show.replay(@ranked[rank - 1].tricks)
+    Window.scroll_into_view("stage")
+  }
+
+  <data_table.Table table={@table} label="Combinations tried" cards={false} class="rows">
+    view cell(row, field) {
+      match field {
+        "tricks" => <span class="tricks">
+          {row.tricks} if row.rank == 1 { " " <span class="badge primary">"His pick"</span> }
+        </span>
+        "score" => "{row.score}"
+        else => <button class="small" aria-label="Watch {row.tricks}" on.click={watch(row.rank)}>
+          "Watch"
+        </button>
+      }
+    }
+  </data_table.Table>
+}
