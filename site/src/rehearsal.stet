@@ -1,4 +1,5 @@
 // Before he performs, the puppet tries combinations of tricks, and picks the strongest.
+import json { Json }
 import ./chart { Crop }
 import ./measure { Impression, Tenths }
 import ./series { Series }
@@ -10,6 +11,8 @@ pub table Pitch | label: Str {
   collapsing    | "Collapsing"
   steady        | "Holding steady"
 }
+
+pub Pitch is Json
 
 // A chart sells a claim if it seems to rise or fall by half, or to stay within a tenth.
 pub fn Pitch.is_sold_by(self, seen: Impression) -> Bool {

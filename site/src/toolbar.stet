@@ -1,8 +1,9 @@
-// The buttons for choosing, entering and editing figures.
+// The buttons for choosing, entering, editing and sharing figures.
 import icons { Icon }
 import widgets/menus
 import widgets/toasts
 import ./editor { Editor }
+import ./link
 import ./samples
 import ./series { Series }
 import ./shelf
@@ -24,6 +25,7 @@ pub view Toolbar() {
     <button on.click={@editing = :open(show.current.series)}>
       <Icon name={icons.pencil}/>"Edit"
     </button>
+    <button on.click={link.copy_link()}><Icon name={icons.link}/>"Copy link"</button>
     <button class="primary" on.click={@editing = :open(none)}>
       <Icon name={icons.plus}/>"Enter your own"
     </button>
