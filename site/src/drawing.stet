@@ -3,7 +3,8 @@ import ./frame { Frame, Shape, mix }
 
 // Roughly how wide one character of a label is.
 const char_width = 7.6
-const longest_label = 12
+const label_gap = 2.0
+const longest_label = 14
 
 // The plot's place within the picture.
 pub data Area { left: F64, top: F64, width: F64, height: F64 }
@@ -37,30 +38,46 @@ fn Area.side(self, shape: Shape, shown: Frame, direction: F64) -> List<Text> {
   })
 }
 
-// Blanks enough of a row of labels for the rest to fit across the plot. The two ends always stay.
-pub fn Area.thinned(self, labels: [Text]) -> List<Text> {
-  longest = labels.map(label => label.char_count()).max() else 0
-  needed = F64(longest + 1) * char_width * F64(labels.size)
-  stride = (needed / @width).ceil().to_int_clamped(1)
-  last = labels.size - 1
-  List.filled_by(labels.size, i => {
-    is_kept = i == 0 or i == last or (i % stride == 0 and last - i >= stride)
-    if is_kept { labels[i] } else { "" }
+// `index` says which of the chart's marks a label belongs to, and `x` is its center.
+pub data Label { key index: Int, text: Text, x: F64 }
+
+// Places as many evenly spaced labels as will fit. Those at the two ends are always placed.
+pub fn Area.place(self, texts: [Text], shapes: [Shape]) -> List<Label> {
+  require texts.size == shapes.size and texts.size >= 2
+
+  labels = List.filled_by(texts.size, index => @label(index, texts[index], shapes[index]))
+  (first, last) = (labels[0], labels[labels.size - 1])
+  widest = texts.map(text => text.char_count()).max() else 0
+  spacing = (shapes[1].center - shapes[0].center) * @width
+  stride = ((F64(widest) * char_width + label_gap) / spacing).ceil().to_int_clamped(1)
+  labels.filter(label => {
+    is_end = label.index == first.index or label.index == last.index
+    is_end or (label.index % stride == 0 and label.is_clear_of(first) and label.is_clear_of(last))
   })
 }
 
-// Where to center a label, so that one at either end isn't cut off.
-pub fn Area.label_x(self, center: F64, label: Str) -> F64 {
-  half = F64(label.char_count()) * char_width / 2.0
-  max(min(@x(center), @x(1.0) + 6.0 - half), @left - 6.0 + half)
+// A label near either edge is moved in, so that it isn't cut off.
+fn Area.label(self, index: Int, text: Str, shape: Shape) -> Label {
+  inset = half_width(text) - 6.0
+  Label { index, text, x: max(min(@x(shape.center), @x(1.0) - inset), @x(0.0) + inset) }
 }
 
-pub fn clipped(label: Str) -> Text {
-  if label.char_count() <= longest_label { return label }
-  var start = ""
-  for char in label.chars {
-    if start.char_count() < longest_label - 1 { start.push_char(char) }
+fn Label.is_clear_of(self, other: Label) -> Bool {
+  (@x - other.x).abs() >= half_width(@text) + half_width(other.text)
+}
+
+fn half_width(text: Str) -> F64 { F64(text.char_count()) * char_width / 2.0 }
+
+// A long date loses its middle, since its end is often the year.
+pub fn clipped(date: Str) -> Text {
+  count = date.char_count()
+  if count <= longest_label { return date }
+  var kept = "", position = 0
+  for char in date.chars {
+    if position < longest_label / 2 or position > count - longest_label / 2 { kept.push_char(char) }
+    if position == longest_label / 2 { kept.add("…") }
+    position += 1
   }
 
-  "{start}…"
+  kept
 }

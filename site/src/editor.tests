@@ -85,3 +85,20 @@ test "two tabs keep each other's figures" {
   tabs[0].click("Choose figures")
   expect tabs[0].is_visible("Class 0 (yours)") and tabs[0].is_visible("Class 1 (yours)")
 }
+
+test "the longest series can be performed, and all that's hidden is listed" {
+  set_time_limit(120s)
+  tab = open_tab("/")
+  tab.set_frame_rate(10)
+  lines = List.filled_by(120, i => "{1900 + i}, {1_000_000_000 + i * i * 991_731}")
+  tab.click("Enter your own")
+  tab.paste("Records", lines.join("\n"))
+  tab.click("Draw the chart")
+  tab.click("Soaring")
+  wait(11s)
+  expect tab.count(css(".mark")) == 120
+  tab.click("Holding steady")
+  wait(4s)
+  hidden = tab.texts(css(".hidden-records li"))
+  expect hidden.size == 80 and hidden[79] == "1979: 7,189,393,171"
+}

@@ -25,7 +25,16 @@ pub data Frame {
 
 pub fn Scale.at(self, value: Int) -> F64 { @offset + @slope * F64(value) }
 
-pub fn Tick.label(self) -> Text { amount_text(Amount.units(@value)) }
+// Millions and billions are abbreviated, but only where that loses nothing.
+pub fn Tick.label(self) -> Text {
+  for (size, suffix) in [(1_000_000_000, "B"), (1_000_000, "M")] {
+    if @value.abs() >= 1000 * size and @value % size == 0 {
+      return "{amount_text(Amount.units(@value / size))}{suffix}"
+    }
+  }
+
+  amount_text(Amount.units(@value))
+}
 
 // Every record gets a shape, even a hidden one, so that it has somewhere to slide to.
 pub fn of(chart: Chart, series: Series) -> Frame {

@@ -29,3 +29,10 @@ test "an interrupted morph still ends exactly on its target" {
   interrupted = blend(framed([]), framed([:total, :inflate]), 0.3)
   expect blend(interrupted, framed([]), 1.0) == framed([])
 }
+
+fn tick_label(value: Amount) -> Text { Tick { value: value.units, presence: 1.0 }.label() }
+
+expect tick_label(500_000) == "500,000"
+expect tick_label(-2_500_000) == "−2.5M"
+expect tick_label(2_500_001) == "2,500,001"
+expect tick_label(20_000_000_000) == "20B"

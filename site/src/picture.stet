@@ -72,22 +72,21 @@ view Marks(chart: Chart, shown: Frame, area: Area) {
 }
 
 view Labels(chart: Chart, shown: Frame, area: Area) {
-  dates = area.thinned(chart.marks.map(mark => drawing.clipped(mark.record.label)))
-  values = area.thinned(chart.marks.map(mark => amount_text(mark.plotted)))
+  // For an instant after new figures are chosen, the frame can still be that of the old ones.
+  end = chart.start + chart.marks.size
 
-  for i in 0..chart.marks.size {
-    shape = shown.shapes.get(chart.start + i) else continue
-    if not (0.0 <= shape.center <= 1.0) { continue }
-    <g opacity={shape.presence}>
-      if dates[i] != "" {
-        <text class="date" x={area.label_x(shape.center, dates[i])} y={area.y(0.0) + 21.0}>
-          {dates[i]}
-        </text>
-      }
-      if values[i] != "" {
-        y = area.y(max(shape.tip, shown.base)) - 6.0
-        <text class="value" x={area.label_x(shape.center, values[i])} y={y}>{values[i]}</text>
-      }
-    </g>
+  if end > shown.shapes.size { return }
+
+  shapes = shown.shapes[chart.start..end]
+
+  for label in area.place(chart.marks.map(mark => drawing.clipped(mark.record.label)), shapes) {
+    <text class="date" x={label.x} y={area.y(0.0) + 21.0} opacity={shapes[label.index].presence}>
+      {label.text}
+    </text>
+  }
+  for label in area.place(chart.marks.map(mark => amount_text(mark.plotted)), shapes) {
+    shape = shapes[label.index]
+    y = area.y(max(shape.tip, shown.base)) - 6.0
+    <text class="value" x={label.x} y={y} opacity={shape.presence}>{label.text}</text>
   }
 }
