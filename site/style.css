@@ -15,3 +15,8 @@
 }
 
 body { background: var(--night); }
+
+/* A large screen is likely to be read from the back of a classroom. */
+@media (min-width: 1700px) and (min-height: 900px) {
+  :root { font-size: 125%; }
+}

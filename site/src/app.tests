@@ -96,3 +96,12 @@ test "picking another claim in the middle of a paused trick starts over from the
   expect tab.texts(css(".value")) == ["455", "472", "458", "441"]
   expect readings(tab) == ["+25%", "−0.3%", "25.3"]
 }
+
+test "the page fits a phone" {
+  tab = open_tab("/")
+  tab.set_frame_rate(5)
+  tab.resize(360, 740)
+  tab.click("Collapsing")
+  wait(11s)
+  expect not tab.overflows_horizontally(css("html"))
+}

@@ -36,6 +36,19 @@ pub view Backstage() {
       }
     </section>
   </div>
+  <Method/>
+}
+
+view Method() {
+  <section class="method">
+    <h2>"How the nose is measured"</h2>
+    <p>
+      "The real change compares your last figure with your first. The apparent change compares the last mark on his chart with the first, by height for bars and by area for balloons. Those are the two darker marks. His nose shows the difference between the two changes."
+    </p>
+    <p>
+      "Did you spot the trick in his ruler? Its numbers crowd together toward the far end, or his nose would be out of the door."
+    </p>
+  </section>
 }
 
 fn record_row(position: Int) -> RecordRow {

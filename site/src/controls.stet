@@ -48,6 +48,8 @@ view Prompt() {
     <p class="restored">
       <strong>"Chart restored"</strong>"Every record is back at its true size."
     </p>
+  } else if show.current.worn.size == 1 {
+    <p class="hint">"Only one trick stands between you and the honest chart."</p>
   } else {
     <p class="hint">
       "Which trick is doing the most work? Guess, then pull its cord and watch his nose."

@@ -1,4 +1,4 @@
-.puppet { position: absolute; inset: 0 0 auto; width: 100%; pointer-events: none; stroke-linejoin: round; stroke-linecap: round; }
+.puppet { position: absolute; z-index: 1; inset: 0 0 auto; width: 100%; pointer-events: none; stroke-linejoin: round; stroke-linecap: round; }
 
 .wood, .hair, .shirt, .red, .green, .gold { stroke: #4a2a14; stroke-width: 1.6; }
 .wood { fill: #ebb977; }
@@ -22,7 +22,7 @@
 .leg { transform-box: fill-box; transform-origin: 30% 0; }
 
 .mood-sly .pupil { translate: 3.5px 0; }
-.mood-sly .front-arm { rotate: -14deg; }
+.mood-sly .front-arm { rotate: -42deg; }
 .mood-caught .pupil { translate: -3px -2px; }
 .mood-caught .sweat { opacity: 1; }
 

@@ -105,8 +105,8 @@ view Arms() {
     <circle class="shirt" cx="52" cy="254" r="9"/>
   </g>
   <g class="front-arm">
-    <Limb from={(128, 190)} joint={(146, 220)} to={(168, 238)}/>
-    <path class="shirt" d="M 166 230 l 25 9 q 3 6 -4 6 l -8 -1 a 9 9 0 1 1 -13 -14"/>
+    <Limb from={(128, 190)} joint={(138, 220)} to={(158, 234)}/>
+    <path class="shirt" d="M 156 226 l 25 9 q 3 6 -4 6 l -8 -1 a 9 9 0 1 1 -13 -14"/>
   </g>
 }
 

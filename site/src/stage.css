@@ -14,6 +14,7 @@
 .scene::after {
   content: "";
   position: absolute;
+  z-index: 2;
   inset: 0 0 auto;
   height: 2.6cqw;
   background: radial-gradient(ellipse 52% 100% at 50% 0, #8c1a26 40%, #b72b33 84%, var(--gold) 86% 96%, transparent 99%) 0 0 / 6.25% 100%;
@@ -23,7 +24,7 @@
 .speech { position: absolute; top: 4cqw; left: 19cqw; max-width: 79cqw; margin: 0; padding: 1cqw 1.8cqw; border-radius: 2.2cqw; background: white; color: var(--ink); font: italic 2.05cqw / 1.2 var(--font-heading); }
 .speech::before { content: ""; position: absolute; bottom: -1.8cqw; left: -1.4cqw; width: 4.6cqw; height: 2.9cqw; background: white; clip-path: polygon(45% 0, 100% 35%, 0 100%); }
 
-.original { position: absolute; bottom: 2.4cqw; left: 2cqw; width: 18cqw; padding: 1cqw 1cqw 0.5cqw; border-radius: 3px; background: var(--paper); color: var(--ink); font: 700 1.7cqw / 1.7 var(--font-heading); text-align: center; rotate: -3deg; opacity: 0; transition: opacity 0.9s; }
+.original { position: absolute; bottom: 2.4cqw; left: 2cqw; width: 18cqw; padding: 1cqw 1cqw 0.5cqw; border-radius: 3px; background: var(--paper); color: var(--ink); font: 700 1.7cqw / 1.7 var(--font-heading); text-align: center; opacity: 0; transition: opacity 0.9s; }
 .lying .original { opacity: 1; }
 
 figure { position: relative; margin: 0; padding: 0.7rem 0.75rem 0.3rem; border-radius: 4px; background: var(--paper); color: var(--ink); box-shadow: 0 6px 20px #0008; }

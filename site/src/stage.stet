@@ -6,15 +6,19 @@ import ./puppet { Mood, Puppet }
 import ./script
 import ./show
 
-// A phone gets a narrower drawing, so that its labels aren't shrunk until they can't be read.
-const phone_query = "(max-width: 640px)"
-var is_phone = Window.matches_media(phone_query)
+var window_width = Window.size().0
 
 task follow_window {
   loop {
     await Window.wait_for(["resize"])
-    @is_phone = Window.matches_media(phone_query)
+    @window_width = Window.size().0
   }
+}
+
+// A small screen gets a smaller drawing, so that its labels aren't shrunk until they can't be read.
+fn picture_size(screen_width: Int) -> (F64, F64) {
+  if screen_width <= 640 { return (350.0, 220.0) }
+  if screen_width <= 1200 { (520.0, 270.0) } else { (680.0, 300.0) }
 }
 
 live mood: Mood = match show.current.beat {
@@ -43,17 +47,14 @@ pub view Stage() {
 }
 
 view Poster() {
+  (width, height) = picture_size(@window_width)
+
   <figure>
     <figcaption>
       <h2>{script.headline(show.current)}</h2>
       <p class="small-print">{script.small_print(show.current)}</p>
     </figcaption>
-    <Picture
-      chart={show.chart}
-      shown={motion.shown}
-      width={if @is_phone { 350.0 } else { 680.0 }}
-      height={300.0}
-    />
+    <Picture chart={show.chart} shown={motion.shown} width={width} height={height}/>
   </figure>
 }
 

@@ -55,6 +55,9 @@ view Cord(trick: Trick) {
   fn pull() {
     show.pull_off(trick)
     Window.focus("put-back-{trick.name}")
+
+    // On a phone, the tags are below the stage.
+    Window.scroll_into_view("stage")
   }
 
   fn let_go() {
