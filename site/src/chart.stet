@@ -77,6 +77,11 @@ pub fn uncropped(series: Series) -> Crop { Crop { from: 0, to: series.records.si
 // The mark for the record at this position in the series, or none if that record is hidden.
 pub fn Chart.mark_at(self, position: Int) -> read Mark? { @marks.get(position - @start) }
 
+// The records that are drawn, but whose own figures can't be seen because of a running total.
+pub fn Chart.buried(self) -> List<Record> {
+  @marks.filter(mark => mark.plotted != mark.record.value).map(mark => mark.record)
+}
+
 fn marks_for(records: [Record], is_total: Bool) -> List<Mark> {
   claim result.size == records.size
   claim every i, mark in result { mark.record == records[i] }

@@ -17,7 +17,12 @@ pub view Tag(trick: Trick) {
       <Cord trick={trick}/>
       <h3>{trick.title}</h3>
       <p>{explanation(trick, show.chart)}</p>
-      if trick == :crop { <HiddenRecords records={show.chart.hidden}/> }
+      if trick == :crop {
+        <HiddenRecords lead="It hides" records={show.chart.hidden}/>
+      }
+      if trick == :total {
+        <HiddenRecords lead="It hides the figures of" records={show.chart.buried()}/>
+      }
     </li>
   } else {
     <li class="tag pulled"><h3>{trick.title}</h3><PutBack trick={trick}/></li>
@@ -25,21 +30,23 @@ pub view Tag(trick: Trick) {
 }
 
 fn explanation(trick: Trick, chart: Chart) -> Text {
-  base = amount_text(Amount.units(chart.axis.base))
+  low = amount_text(Amount.units(chart.axis.low))
+  high = amount_text(Amount.units(chart.axis.high))
   match trick {
     :crop => "Shows only {script.dates_shown(chart)}."
-    :total => "Adds each figure to those before it, so only {chart.marks[0].record.label} shows its own. No record is left out."
-    :flip => "Puts {base} at the bottom, so bigger figures look smaller. No record is left out."
+    :total => "Adds each figure to those shown before it."
+    :flip => "Puts {high} at the bottom, so bigger figures look smaller. It hides no records."
     :shorten if not chart.axis.is_shortened() =>
       "Does nothing just now, since a figure is too low to cut the axis under it."
-    :shorten => "Starts at {base} instead of 0, so differences look bigger. No record is left out."
-    :stretch => "Starts at {base} instead of 0, so differences look smaller. No record is left out."
-    :inflate => "Balloons grow wider as well as taller, and your eye judges their area. No record is left out."
+    :shorten => "Starts at {low} instead of 0, so differences look bigger. It hides no records."
+    :stretch => "Starts at {low} instead of 0, so differences look smaller. It hides no records."
+    :inflate =>
+      "Balloons grow wider as well as taller, and your eye judges their area. It hides no records."
   }
 }
 
-view HiddenRecords(records: [Record]) {
-  <p><strong>"It hides {records.size.with_noun("record", "records")}:"</strong></p>
+view HiddenRecords(lead: Str, records: [Record]) {
+  <p><strong>"{lead} {records.size.with_noun("record", "records")}:"</strong></p>
   <ul class="hidden-records" tabindex="0" aria-label="Hidden records">
     for i, record in records key i {
       <li>"{record.label}: "<b>{amount_text(record.value)}</b></li>

@@ -87,3 +87,25 @@ test "a double click on a cord doesn't put its trick straight back" {
   tab.double_click("Pull off Shortened axis")
   expect tab.texts(css(".pulled h3")) == ["Shortened axis"]
 }
+
+test "a running total lists the figures that it buries, apart from those that were cropped" {
+  tab = after_selling("Collapsing")
+  tab.click("Watch Cropped dates + Running total")
+  wait(6s)
+  expect tab.is_visible("It hides the figures of 3 records:")
+  expect tab.texts(css(".tag:last-child li")) == ["2020: 458", "2021: 441", "2022: 425"]
+}
+
+test "an axis that's both upside down and shortened has each end named on the right tag" {
+  tab = open_tab("/")
+  tab.set_frame_rate(10)
+  tab.click("Enter your own")
+  tab.type("Records", "May, 100\nJune, 110\nJuly, 120")
+  tab.click("Draw the chart")
+  tab.click("Collapsing")
+  tab.click("Watch Upside-down axis + Shortened axis")
+  wait(8s)
+  expect tab.has_text(css(".tag:first-child"), "Puts 130 at the bottom")
+  expect tab.has_text(css(".tag:last-child"), "Starts at 96 instead of 0")
+  expect heights(tab, 30) == [30, 20, 10]
+}
