@@ -56,10 +56,13 @@ view Gridlines(chart: Chart, shown: Frame, area: Area) {
 
 // The first and last marks are darker, since the change is measured between them.
 view Marks(chart: Chart, shown: Frame, area: Area) {
+  // The more balloons overlap, the fainter they're drawn, so that they don't merge into one blob.
+  faintness = frame.mix(1.0, min(10.0 / F64(chart.marks.size), 1.0), shown.roundness)
+
   for position, shape in shown.shapes key position {
     if shape.presence == 0.0 { continue }
     is_end = position == chart.start or position == chart.start + chart.marks.size - 1
-    <g class.measured={is_end} opacity={shape.presence}>
+    <g class.measured={is_end} opacity={shape.presence * (if is_end { 1.0 } else { faintness })}>
       <path class="mark" d={area.outline(shape, shown)}/>
       if shown.roundness > 0.0 {
         for i, share in [0.68, 0.26] key i {
