@@ -85,7 +85,7 @@ view Verdict(outcome: Outcome) {
         if not reading.headings.is_empty() {
           " “{reading.headings.join(", ")}” is skipped as a heading."
         }
-        if shelf.saved.any(other => other.title == title) { " This replaces your saved “{title}”." }
+        if shelf.has_title(title) { " This replaces your saved “{title}”." }
       </p>
     }
   }

@@ -102,3 +102,16 @@ test "the longest series can be performed, and all that's hidden is listed" {
   hidden = tab.texts(css(".hidden-records li"))
   expect hidden.size == 80 and hidden[79] == "1979: 7,189,393,171"
 }
+
+test "a late Undo doesn't replace newer figures that have the same title" {
+  tab = open_tab("/")
+  fill_in(tab, "Cones", "May, 4\nJune, 6")
+  tab.click("Draw the chart")
+  tab.click("Choose figures")
+  tab.click("Forget “Cones”")
+  fill_in(tab, "Cones", "May, 4\nJune, 8")
+  tab.click("Draw the chart")
+  tab.click("Undo")
+  tab.reload()
+  expect readings(tab)[0] == "+100%"
+}

@@ -9,6 +9,8 @@ Shelf is Json
 live slot = storage.slot("shelf", Shelf {})
 pub live saved = @slot.value.series
 
+pub fn has_title(title: Str) -> Bool { @saved.any(series => series.title == title) }
+
 pub fn save(series: Series) {
   @slot.change(it => {
     it.series.retain(other => other.title != series.title)

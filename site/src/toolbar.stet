@@ -59,7 +59,6 @@ action forget(series: Series) {
   overlap if running
 
   shelf.forget(series)
-  if await toasts.show_with_button("“{series.title}” is no longer saved.", "Undo") {
-    shelf.save(series)
-  }
+  is_undone = await toasts.show_with_button("“{series.title}” is no longer saved.", "Undo")
+  if is_undone and not shelf.has_title(series.title) { shelf.save(series) }
 }
