@@ -40,6 +40,7 @@ pub fn Act.chart(self) -> Chart {
 // Goes back to the honest chart, with the strongest tricks for this claim waiting to be played.
 pub fn Act.sell(edit self, pitch: Pitch) {
   claim @series == old @series and @worn.is_empty() and @waiting == @plan
+  claim @rehearsal == rehearse(@series, pitch)
   claim @rehearsal is some(found)
     and @plan == found.best.tricks
     and every other in found.tried { is_no_weaker(pitch, found.best.seen, other.seen) }

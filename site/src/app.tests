@@ -1,5 +1,5 @@
 import test_tabs { css, open_tab, wait }
-import ./reading { heights, mark_sizes, nose_growth, number_in, readings }
+import ./reading { heights, mark_sizes, nose_growth, number_in, outlines, readings }
 
 with test_tabs
 
@@ -104,4 +104,31 @@ test "the page fits a phone" {
   tab.click("Collapsing")
   wait(11s)
   expect not tab.overflows_horizontally(css("html"))
+}
+
+test "bars stand on the baseline, and reach the gridlines for their values" {
+  tab = open_tab("/")
+  first_bar = outlines(tab)[0]
+  for line in [".baseline", ".tick:nth-of-type(1) line", ".tick:nth-of-type(5) line"] {
+    expect first_bar.contains(",{number_in(tab, line, "y1")} ")
+  }
+}
+
+test "the small honest chart stays honest while he lies" {
+  tab = open_tab("/")
+  tab.click("Collapsing")
+  wait(8s)
+  expect tab.count(css(".thumbnail path")) == 12
+
+  // The first bar is 400 of 500, so its top is 16 down in a picture that's 80 tall.
+  expect tab.attribute(css(".thumbnail path:first-child"), "d")?.contains(",16") == true
+}
+
+test "random clicking and typing never breaks the page" {
+  set_time_limit(120s)
+  tab = open_tab("/")
+  tab.set_frame_rate(10)
+  tab.click("Collapsing")
+  wait(6s)
+  tab.run_random_steps(80)
 }
