@@ -40,6 +40,9 @@ test "he sells a collapse one trick at a time, and his nose grows with each" {
   expect readings(tab) == ["+25%", "−96.9%", "121.9"]
   expect nose_growth(tab) == 280.0
   expect tab.texts(css(".value")) == ["472", "458", "441", "425"]
+  expect tab.is_visible("first to last balloon, by area")
+  expect tab.count(css(".measured")) == 2
+  expect tab.count(css(".measured:first-child, .measured:last-child")) == 2
   areas = mark_sizes(tab).map(((width, height)) => width * height)
   expect (areas[3] / areas[0] - 1.0).round_to(3) == -0.969
 }

@@ -1,5 +1,5 @@
 import test_tabs { BrowserTab, css, open_tab, wait }
-import ./reading { heights, nose_growth, outlines, readings }
+import ./reading { heights, nose_growth, number_in, outlines, readings }
 
 with test_tabs
 
@@ -30,6 +30,7 @@ test "the other tricks are worked out again when one is pulled off" {
   tab.click("Pull off Inflated symbols")
   wait(2s)
   expect tab.has_text(css(".rack"), "Starts at 380 instead of 0")
+  expect tab.is_visible("Pop. There go my beautiful balloons.")
   expect heights(tab, 20) == [20, 38, 51, 75, 92, 78, 61, 45, 72, 96, 110, 120]
   expect readings(tab) == ["+25%", "+500%", "475"]
 }
@@ -52,6 +53,7 @@ test "pulling off every trick, in any order and in mid morph, restores the drawi
   wait(2s)
   expect (outlines(tab), tab.texts(css("figure"))) == original
   expect tab.is_visible("Chart restored") and nose_growth(tab) == 0.0
+  expect tab.has_text(css(".speech"), "just as you gave it to me")
 }
 
 test "a trick can be pulled off and put back from the keyboard" {
@@ -108,4 +110,7 @@ test "an axis that's both upside down and shortened has each end named on the ri
   expect tab.has_text(css(".tag:first-child"), "Puts 130 at the bottom")
   expect tab.has_text(css(".tag:last-child"), "Starts at 96 instead of 0")
   expect heights(tab, 30) == [30, 20, 10]
+
+  // The baseline is lower on the screen than the gridline for the smallest value.
+  expect number_in(tab, ".baseline", "y1") > number_in(tab, ".tick:first-of-type line", "y1")
 }
