@@ -1,11 +1,7 @@
-import test_tabs { BrowserTab, css, open_tab, wait }
-import ./reading { readings }
+import test_tabs { css, open_tab, wait }
+import ./reading { cells, readings }
 
 with test_tabs
-
-fn cells(tab: BrowserTab, section: Str, place: Int) -> List<Text> {
-  tab.texts(css(".{section} tbody tr > :nth-child({place})")).filter(text => text != "")
-}
 
 test "the ledger keeps every entered figure, and shows what each trick makes of it" {
   entered = "400 418 431 455 472 458 441 425 452 476 490 500"

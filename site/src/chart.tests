@@ -26,3 +26,25 @@ test "the axis is shortened to suit the records that are shown" {
   expect heights(plot(sales, middle, [:crop, :shorten])) == [24, 14, 4]
   expect heights(plot(sales, middle, [:shorten])) == [6, 36, 26, 16, 46]
 }
+
+fn labels(records: [Record]) -> List<Text> { records.map(record => record.label) }
+
+test "a running total that passes through zero lists just the figures that can't be read" {
+  swings = yearly([5, -5, 3, 0, 4])
+  chart = plot(swings, middle, [:total])
+  expect heights(chart) == [5, 0, 3, 3, 7]
+
+  // The 3 is added to nothing, so it's drawn as itself. The 0 is drawn as a 3.
+  expect labels(chart.buried()) == ["2002", "2004", "2005"]
+
+  // Without the 5 to cancel the −5, the 3 is buried too.
+  expect labels(plot(swings, middle, [:crop, :total]).buried()) == ["2003", "2004"]
+}
+
+test "records that are alike are listed once for each that's hidden" {
+  may = Record { label: "May", value: 2 }
+  repeats = Series { ..sales, records: List.filled(5, may) }
+  chart = plot(repeats, middle, [:crop, :total])
+  expect chart.hidden == [may, may] and chart.buried() == [may, may]
+  expect [0, 1, 2, 3, 4].filter(position => chart.mark_at(position) is none) == [0, 4]
+}

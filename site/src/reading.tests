@@ -1,5 +1,10 @@
-// Reads the drawing on the stage back out of the page.
+// Reads the drawing on the stage, and the tables below it, back out of the page.
 import test_tabs { BrowserTab, css }
+
+// One column of a table, counting from 1.
+pub fn cells(tab: BrowserTab, section: Str, place: Int) -> List<Text> {
+  tab.texts(css(".{section} tbody tr > :nth-child({place})")).filter(text => text != "")
+}
 
 pub fn number_in(tab: BrowserTab, selector: Str, attribute: Str) -> F64 {
   tab.attribute(css(selector), attribute)?.to_float() else panic("that isn't a number")

@@ -1,5 +1,5 @@
 import test_tabs { BrowserTab, css, open_tab, wait }
-import ./reading { heights, nose_growth, number_in, outlines, readings }
+import ./reading { cells, heights, nose_growth, number_in, outlines, readings }
 
 with test_tabs
 
@@ -96,6 +96,21 @@ test "a running total lists the figures that it buries, apart from those that we
   wait(6s)
   expect tab.is_visible("It hides the figures of 3 records:")
   expect tab.texts(css(".tag:last-child li")) == ["2020: 458", "2021: 441", "2022: 425"]
+}
+
+test "a running total through zero lists the rows of the ledger whose two figures differ" {
+  tab = open_tab("/")
+  tab.set_frame_rate(10)
+  tab.click("Enter your own")
+  tab.type("Records", "May, 5\nJune, -5\nJuly, 3\nAug, 0\nSep, 4")
+  tab.click("Draw the chart")
+  tab.click("Soaring")
+  tab.click("Watch Running total")
+  wait(4s)
+  expect cells(tab, "ledger", 2) == ["5", "−5", "3", "0", "4"]
+  expect cells(tab, "ledger", 3) == ["5", "0", "3", "3", "7"]
+  expect tab.is_visible("It hides the figures of 3 records:")
+  expect tab.texts(css(".hidden-records li")) == ["June: −5", "Aug: 0", "Sep: 4"]
 }
 
 test "an axis that's both upside down and shortened has each end named on the right tag" {
