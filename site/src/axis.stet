@@ -29,7 +29,11 @@ pub fn fit(least: Int, most: Int, tricks: [Trick]) -> Axis {
   // No trick pushes a value off the axis, or moves the base so far that a bar disappears.
   claim result.low <= least and most <= result.high and result.low < result.high
   claim if result.is_flipped { most < result.base } else { result.base == 0 or result.base < least }
-  claim if tricks.is_empty() { result.base == 0 and not result.is_flipped }
+  claim result.low <= result.base <= result.high
+
+  // Only the three tricks on the axis tamper with it.
+  claim result.is_flipped == tricks.has(:flip)
+  claim result.base == 0 or tricks.has(:flip) or tricks.has(:shorten) or tricks.has(:stretch)
 
   is_flipped = tricks.has(:flip)
   is_shortened = tricks.has(:shorten) and least > 0

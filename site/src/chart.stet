@@ -30,19 +30,25 @@ pub fn plot(series: Series, crop: Crop, tricks: [Trick]) -> Chart {
     record == series.records[if i < result.start { i } else { i + result.marks.size }]
   }
 
-  // Only cropping hides a record. Every other record's mark is within the axis.
+  // Only cropping hides a record. Every other record's mark is within the axis, and has some height
+  // unless it plots a zero.
   claim tricks.has(:crop) or result.hidden.is_empty()
   claim if tricks.has(:crop) {
     result.start == crop.from and result.marks.size == crop.to - crop.from
   }
 
   claim every mark in result.marks { result.axis.low <= mark.plotted.units <= result.axis.high }
+  claim every mark in result.marks { mark.plotted == 0 or mark.plotted.units != result.axis.base }
 
   // What's plotted is the entered value, or for a running total, that added to the mark before.
   claim every i, mark in result.marks {
     carried = if tricks.has(:total) and i > 0 { result.marks[i - 1].plotted.units } else { 0 }
     mark.plotted.units == carried + mark.record.value.units
   }
+
+  // Each of the other tricks is on the chart just when it's asked for.
+  claim result.is_inflated == tricks.has(:inflate) and result.axis == axis_for(result.marks, tricks)
+  claim result.axis.is_flipped == tricks.has(:flip)
 
   // With no tricks, nothing about the chart depends on the crop, not even its axis.
   claim if tricks.is_empty() { is_honest(result, series) }

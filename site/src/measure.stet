@@ -11,6 +11,12 @@ pub data Impression { change: Tenths, spread: Tenths }
 
 // The change from the first entered figure to the last.
 pub fn real_change(series: Series) -> Tenths {
+  claim is_change(
+    result,
+    series.records[0].value.units,
+    series.records[series.records.size - 1].value.units,
+  )
+
   first = series.records[0].value.units
   last = series.records[series.records.size - 1].value.units
   percentage(last - first, i128(first).abs())
@@ -18,16 +24,37 @@ pub fn real_change(series: Series) -> Tenths {
 
 // How big each mark looks. A bar is judged by its height, and a symbol by its area.
 pub fn sizes(chart: Chart) -> List<i128> {
+  claim result.size == chart.marks.size
+  claim every i, size in result { size == size_of(chart, i) }
+
   chart.marks.map(mark => {
     height = i128(chart.axis.height_of(mark.plotted.units))
     if chart.is_inflated { height * height.abs() } else { height }
   })
 }
 
-pub fn impression(chart: Chart) -> Impression { impression_of_sizes(sizes(chart)) }
+// A mark is measured from the axis's base, and is negative if it hangs below that on the screen.
+pub spec fn size_of(chart: Chart, index: Int) -> Int {
+  require 0 <= index < chart.marks.size
+
+  distance = chart.marks[index].plotted.units - chart.axis.base
+  height = if chart.axis.is_flipped { -distance } else { distance }
+  if not chart.is_inflated { return height }
+  if height < 0 { -(height * height) } else { height * height }
+}
+
+pub fn impression(chart: Chart) -> Impression {
+  claim chart.marks.size > 0
+    and is_change(result.change, size_of(chart, 0), size_of(chart, chart.marks.size - 1))
+  claim is_spread(result.spread, sizes(chart))
+
+  impression_of_sizes(sizes(chart))
+}
 
 pub fn impression_of_sizes(seen: [i128]) -> Impression {
   require seen.size > 0 and seen[0] != 0
+  claim is_change(result.change, seen[0], seen[seen.size - 1])
+  claim is_spread(result.spread, seen)
 
   (some(least), some(most)) = (seen.min(), seen.max()) else panic("there's a first size")
   Impression {
@@ -38,13 +65,61 @@ pub fn impression_of_sizes(seen: [i128]) -> Impression {
 
 // The distance between the apparent change and the real one, which is what the nose measures.
 pub fn gap(chart: Chart, series: Series) -> Tenths {
+  spec apparent = impression(chart).change
+  spec real = real_change(series)
+  claim result == max(apparent, real) - min(apparent, real)
   claim if is_honest(chart, series) { result == 0 }
 
   (impression(chart).change - real_change(series)).abs()
 }
 
+// The gap is zero only if the two changes, before any rounding, are within a tenth of a point. Both
+// sides of that are multiplied by the first figure and the first size, so that nothing is divided.
+pub proof fn no_lie_gets_past_the_nose(chart: Chart, series: Series) {
+  require chart.marks.size > 0
+
+  spec first = series.records[0].value.units
+  spec rise = series.records[series.records.size - 1].value.units - first
+  spec first_seen = size_of(chart, 0)
+  spec rise_seen = size_of(chart, chart.marks.size - 1) - first_seen
+  claim if gap(chart, series) returns 0 {
+    1000 * (rise_seen * first.abs() - rise * first_seen.abs()).abs()
+      <= first.abs() * first_seen.abs()
+  }
+
+  if gap(chart, series) returns 0 {
+    round_alike(real_change(series), rise, first.abs(), rise_seen, first_seen.abs())
+  }
+}
+
+proof fn round_alike(tenths: Int, part: Int, whole: Int, other_part: Int, other_whole: Int) {
+  require is_percentage(tenths, part, whole) and is_percentage(tenths, other_part, other_whole)
+  claim 1000 * (other_part * whole - part * other_whole).abs() <= whole * other_whole
+
+  spec both = whole * other_whole
+  prove -both <= 2 * (tenths * whole - 1000 * part) * other_whole <= both
+  prove -both <= 2 * (tenths * other_whole - 1000 * other_part) * whole <= both
+}
+
+pub spec fn is_change(change: Int, first: Int, last: Int) -> Bool {
+  is_percentage(change, last - first, first.abs())
+}
+
+pub spec fn is_spread(spread: Int, seen: [i128]) -> Bool {
+  (some(least), some(most)) = (seen.min(), seen.max()) else return false
+  is_percentage(spread, most - least, max(most, -least))
+}
+
+// Whether `tenths` is within half a tenth of the exact percentage.
+pub spec fn is_percentage(tenths: Int, part: Int, whole: Int) -> Bool {
+  whole > 0 and -whole <= 2 * (tenths * whole - 1000 * part) <= whole
+}
+
 // Rounds to the nearest tenth of a percent, with halves going away from zero.
 fn percentage(part: i128, whole: i128) -> Tenths {
+  require whole > 0
+  claim is_percentage(result, part, whole)
+
   rounded = (2000 * part.abs() + whole) / (2 * whole)
   if part < 0 { -rounded } else { rounded }
 }

@@ -10,6 +10,11 @@ expect real_change(yearly([300, 1, 400])) == 333
 expect real_change(yearly([300, 1, 100])) == -667
 expect real_change(yearly([-10, 20])) == 3000
 
+// A half of a tenth is rounded away from zero.
+expect real_change(yearly([2000, 2001])) == 1
+expect real_change(yearly([2000, 1999])) == -1
+expect real_change(yearly([2000, 2000.999])) == 0
+
 expect change_text(0) == "0%"
 expect change_text(-5) == "−0.5%"
 expect change_text(10_000_500) == "+1,000,050%"
