@@ -6,6 +6,15 @@ pub fn yearly(values: [Figure]) -> Series {
   Series { title: "Sales", unit: "crates", records }
 }
 
+// With so few values to draw from, ties, zeros and totals that cancel out are common.
+pub type Small = Int where -4 <= it <= 9
+pub type SmallFigures = List<Small> where 2 <= it.size <= 14
+
+pub fn small_series(numbers: SmallFigures) -> Series {
+  values: List<Figure> = numbers.map(number => Figure(Amount.units(1000 * number)))
+  series_from(values[0], values[1..values.size - 1], values[values.size - 1])
+}
+
 // Makes a valid series from any generated figures.
 pub fn series_from(first: Figure, middle: [Figure], last: Figure) -> Series {
   var values: List<Figure> = [if first.units == 0 { Amount.units(1) } else { first }]

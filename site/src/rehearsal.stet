@@ -45,10 +45,37 @@ pub spec fn is_no_weaker(pitch: Pitch, first: Impression, second: Impression) ->
   }
 }
 
+// The same rule as `is_sold_by`, kept apart so that a slip there can't change the claims too.
+spec fn is_convincing(pitch: Pitch, seen: Impression) -> Bool {
+  whole = 1000
+  match pitch {
+    :soaring => 2 * seen.change >= whole
+    :collapsing => 2 * seen.change <= -whole
+    :steady => 10 * seen.spread <= whole
+  }
+}
+
 pub fn rehearse(series: Series, pitch: Pitch) -> Rehearsal {
   claim result.pitch == pitch and result.crop.to <= series.records.size
+  claim result.crop == chart.uncropped(series) or is_allowed(result.crop, series)
   claim result.tried.has(result.best)
   claim every other in result.tried { is_no_weaker(pitch, result.best.seen, other.seen) }
+
+  // A tie goes to fewer tricks.
+  claim every other in result.tried {
+    if is_no_weaker(pitch, other.seen, result.best.seen) {
+      result.best.tricks.size <= other.tricks.size
+    }
+  }
+
+  // He tries the axis upside down if, and only if, nothing that's the right way up is convincing.
+  claim (any attempt in result.tried { attempt.tricks.has(:flip) })
+    == every attempt in result.tried {
+      attempt.tricks.has(:flip) or not is_convincing(pitch, attempt.seen)
+    }
+
+  // The honest chart is always in the running, so his pick never makes a worse case than it does.
+  claim any attempt in result.tried { attempt.tricks.is_empty() }
 
   // Each attempt is scored on the very chart that its tricks would put on the stage.
   claim every attempt in result.tried {
@@ -69,6 +96,9 @@ pub fn rehearse(series: Series, pitch: Pitch) -> Rehearsal {
 
 // The attempts from the strongest to the weakest.
 pub fn Rehearsal.ranked(self) -> List<Attempt> {
+  claim is_permutation(result, @tried)
+  claim every i in 1..result.size { is_no_weaker(@pitch, result[i - 1].seen, result[i].seen) }
+
   @tried.sorted_by(attempt => rank(attempt, @pitch))
 }
 
@@ -87,6 +117,9 @@ fn try_out(series: Series, crop: Crop, played: [Trick]) -> Attempt {
 
 // Every mix of the usual tricks, including none. An axis can't be both shortened and stretched.
 fn combinations(can_crop: Bool) -> List<List<Trick>> {
+  claim any played in result { played.is_empty() }
+  claim every played in result { not played.has(:flip) }
+
   var found: List<List<Trick>> = [[]]
   for trick in Trick.all {
     if trick == :flip or (trick == :crop and not can_crop) { continue }
@@ -97,13 +130,24 @@ fn combinations(can_crop: Bool) -> List<List<Trick>> {
 }
 
 fn flipped(played: [Trick]) -> List<Trick> {
+  claim result.has(:flip)
+
   Trick.all.filter(trick => trick == :flip or played.has(trick))
 }
 
-// Finds the run of records that best sells the claim by itself, preferring a longer one in a tie. A
-// run keeps at least three records and a third of the series. If none can, nothing is cropped.
+// A crop hides something, keeps at least three records and a third of the series, and doesn't start
+// at zero.
+spec fn is_allowed(crop: Crop, series: Series) -> Bool {
+  kept = crop.to - crop.from
+  crop.to <= series.records.size
+    and 3 <= kept < series.records.size <= 3 * kept
+    and series.records[crop.from].value != 0
+}
+
+// Finds the run of records that best sells the claim by itself, preferring a longer one in a tie.
+// If no crop is allowed, nothing is cropped.
 fn best_crop(series: Series, pitch: Pitch) -> Crop {
-  claim result.to <= series.records.size
+  claim result == chart.uncropped(series) or is_allowed(result, series)
 
   sizes = measure.sizes(chart.original(series))
   best = possible_crops(series).min_by(crop => {
@@ -115,7 +159,7 @@ fn best_crop(series: Series, pitch: Pitch) -> Crop {
 }
 
 fn possible_crops(series: Series) -> List<Crop> {
-  claim every crop in result { crop.to <= series.records.size }
+  claim every crop in result { is_allowed(crop, series) }
 
   count = series.records.size
   var crops = List<Crop>()
