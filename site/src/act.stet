@@ -17,7 +17,9 @@ pub type Act {
   pub readonly worn: List<Trick> = [],
   pub readonly beat: Beat = :opening,
 }
-  claim if @rehearsal is some(found) { found.crop.to <= @series.records.size }
+  claim if @rehearsal is some(found) {
+    found.crop.to <= @series.records.size and @series.records[found.crop.from].value != 0
+  }
 
 pub fn Act.new(series: Series) -> Act {
   claim result.series == series and result.worn.is_empty()
@@ -27,6 +29,10 @@ pub fn Act.new(series: Series) -> Act {
 
 // The chart that's on the stage.
 pub fn Act.chart(self) -> Chart {
+  // There's always a chart to show and to measure, however extreme the figures are.
+  claim never panics
+  claim measure.is_measurable(result)
+
   // With every trick off, it's exactly the original, and the nose has nothing to measure.
   claim if @worn.is_empty() {
     result == chart.original(@series) and is_honest(result, @series)

@@ -1,6 +1,10 @@
 // The vertical axis, and the three tricks that tamper with it. Its values are in thousandths, which
 // are the units of an Amount.
+import ./series { largest_total }
 import ./tricks { Trick }
+
+// No bar is taller than this, even on a stretched axis.
+pub const tallest = 17 * largest_total
 
 // Bars grow from `base`, which is zero on an honest axis. `step` is the distance between ticks.
 pub data Axis { low: Int, high: Int, step: Int, base: Int, is_flipped: Bool }
@@ -24,7 +28,10 @@ pub fn Axis.ticks(self) -> List<Int> {
 
 // Makes an axis for values from `least` to `most`.
 pub fn fit(least: Int, most: Int, tricks: [Trick]) -> Axis {
-  require least <= most
+  require -largest_total <= least <= most <= largest_total
+  claim never panics
+  claim terminates
+  claim most - result.base <= tallest and result.base - least <= tallest
 
   // No trick pushes a value off the axis, or moves the base so far that a bar disappears.
   claim result.low <= least and most <= result.high and result.low < result.high
@@ -60,7 +67,7 @@ pub fn fit(least: Int, most: Int, tricks: [Trick]) -> Axis {
 // Where a shortened axis starts: at a round number that leaves a stub of the shortest bar.
 fn just_below(least: Int, most: Int) -> Int {
   require 0 < least <= most
-  claim result < least
+  claim 0 <= result < least
 
   stub = if least == most { least / 2 } else { min((most - least) / 5, least / 2) }
   round_down(least - max(stub, 1), round_step(stub / 3))
@@ -78,9 +85,14 @@ fn round_down(value: Int, step: Int) -> Int {
 
 // The first of 1, 2, 5, 10, 20 and so on that's at least `size`.
 fn round_step(size: Int) -> Int {
-  claim result > 0
+  claim result > 0 and 2 * result <= max(5 * size, 2)
 
   var power = 1
-  while 5 * power < size { power *= 10 }
+  while 5 * power < size {
+    invariant power == 1 or 1 < power < 2 * size
+
+    power *= 10
+  }
+
   if size <= power { power } else if size <= 2 * power { 2 * power } else { 5 * power }
 }

@@ -1,7 +1,7 @@
 // Works out a chart from a series and a list of tricks. Every chart is made afresh from the series,
 // and never from another chart, so a trick that's removed can't leave anything behind.
 import ./axis { Axis }
-import ./series { Amount, Record, Series }
+import ./series { Amount, Record, Series, largest_figure, max_records }
 import ./tricks { Trick }
 
 // The records that cropping keeps, from position `from` up to but not including `to`.
@@ -21,6 +21,13 @@ pub data Chart {
 
 pub fn plot(series: Series, crop: Crop, tricks: [Trick]) -> Chart {
   require crop.to <= series.records.size
+
+  // Any figures can be charted, and no bar is too tall to measure.
+  claim never panics
+  claim terminates
+  claim every mark in result.marks {
+    (mark.plotted.units - result.axis.base).abs() <= axis.tallest
+  }
 
   // Putting the hidden records back on either side of the marks gives the series as it was entered.
   claim result.marks.size > 0 and result.start <= result.hidden.size
@@ -167,7 +174,9 @@ proof fn buries_what_is_piled_up(marks: [Mark], records: [Record], count: Int) {
 }
 
 fn marks_for(records: [Record], is_total: Bool) -> List<Mark> {
+  require records.size <= max_records
   claim result.size == records.size
+  claim every i, mark in result { mark.plotted.units.abs() <= (i + 1) * largest_figure }
   claim every i, mark in result { mark.record == records[i] }
   claim every i, mark in result {
     carried = if is_total and i > 0 { result[i - 1].plotted.units } else { 0 }
@@ -184,6 +193,8 @@ fn marks_for(records: [Record], is_total: Bool) -> List<Mark> {
 }
 
 fn axis_for(marks: [Mark], tricks: [Trick]) -> Axis {
+  require marks.size > 0
+
   values = marks.map(mark => mark.plotted.units)
   (some(least), some(most)) = (values.min(), values.max()) else panic("a chart has a mark")
   axis.fit(least, most, tricks)

@@ -1,9 +1,15 @@
 // Measures what a chart seems to say, and how far that is from what the figures say.
+import ./axis { tallest }
 import ./chart { Chart, is_honest }
 import ./series { Series }
 
-// A percentage in tenths, so that 125 is 12.5%.
-pub type Tenths = i128
+const biggest: i128 = i128(tallest) * tallest
+
+// A bar's height, or a symbol's area.
+pub type MarkSize = i128 where -biggest <= it <= biggest
+
+// A percentage in tenths, so that 125 is 12.5%. There's room for the gap between any two changes.
+pub type Tenths = i128 where -4000 * biggest <= it <= 4000 * biggest
 
 // What a reader takes from a chart at a glance. `change` is from the first mark to the last, and
 // `spread` is how far the smallest mark is from the largest.
@@ -11,6 +17,7 @@ pub data Impression { change: Tenths, spread: Tenths }
 
 // The change from the first entered figure to the last.
 pub fn real_change(series: Series) -> Tenths {
+  claim never panics
   claim is_change(
     result,
     series.records[0].value.units,
@@ -23,14 +30,19 @@ pub fn real_change(series: Series) -> Tenths {
 }
 
 // How big each mark looks. A bar is judged by its height, and a symbol by its area.
-pub fn sizes(chart: Chart) -> List<i128> {
+pub fn sizes(chart: Chart) -> List<MarkSize> {
   claim result.size == chart.marks.size
   claim every i, size in result { size == size_of(chart, i) }
 
-  chart.marks.map(mark => {
-    height = i128(chart.axis.height_of(mark.plotted.units))
-    if chart.is_inflated { height * height.abs() } else { height }
-  })
+  chart.marks.map(mark => size_for(chart.axis.height_of(mark.plotted.units), chart.is_inflated))
+}
+
+fn size_for(height: i128, is_inflated: Bool) -> MarkSize {
+  require -tallest <= height <= tallest
+  claim never panics
+  claim (result == 0) == (height == 0)
+
+  if is_inflated { height * height.abs() } else { height }
 }
 
 // A mark is measured from the axis's base, and is negative if it hangs below that on the screen.
@@ -51,7 +63,7 @@ pub fn impression(chart: Chart) -> Impression {
   impression_of_sizes(sizes(chart))
 }
 
-pub fn impression_of_sizes(seen: [i128]) -> Impression {
+pub fn impression_of_sizes(seen: [MarkSize]) -> Impression {
   require seen.size > 0 and seen[0] != 0
   claim is_change(result.change, seen[0], seen[seen.size - 1])
   claim is_spread(result.spread, seen)
@@ -63,8 +75,18 @@ pub fn impression_of_sizes(seen: [i128]) -> Impression {
   }
 }
 
+// A chart can be measured if its first mark has some height, and none is so tall as to overflow.
+pub fn is_measurable(chart: Chart) -> Bool {
+  chart.marks.size > 0
+    and chart.marks[0].plotted.units != chart.axis.base
+    and chart.marks.all(mark => (i128(mark.plotted.units) - chart.axis.base).abs() <= tallest)
+}
+
 // The distance between the apparent change and the real one, which is what the nose measures.
 pub fn gap(chart: Chart, series: Series) -> Tenths {
+  require is_measurable(chart)
+  claim never panics
+
   spec apparent = impression(chart).change
   spec real = real_change(series)
   claim result == max(apparent, real) - min(apparent, real)
@@ -76,7 +98,7 @@ pub fn gap(chart: Chart, series: Series) -> Tenths {
 // The gap is zero only if the two changes, before any rounding, are within a tenth of a point. Both
 // sides of that are multiplied by the first figure and the first size, so that nothing is divided.
 pub proof fn no_lie_gets_past_the_nose(chart: Chart, series: Series) {
-  require chart.marks.size > 0
+  require is_measurable(chart)
 
   spec first = series.records[0].value.units
   spec rise = series.records[series.records.size - 1].value.units - first
@@ -105,7 +127,7 @@ pub spec fn is_change(change: Int, first: Int, last: Int) -> Bool {
   is_percentage(change, last - first, first.abs())
 }
 
-pub spec fn is_spread(spread: Int, seen: [i128]) -> Bool {
+pub spec fn is_spread(spread: Int, seen: [MarkSize]) -> Bool {
   (some(least), some(most)) = (seen.min(), seen.max()) else return false
   is_percentage(spread, most - least, max(most, -least))
 }
@@ -119,6 +141,7 @@ pub spec fn is_percentage(tenths: Int, part: Int, whole: Int) -> Bool {
 fn percentage(part: i128, whole: i128) -> Tenths {
   require whole > 0
   claim is_percentage(result, part, whole)
+  claim result.abs() <= 1000 * part.abs()
 
   rounded = (2000 * part.abs() + whole) / (2 * whole)
   if part < 0 { -rounded } else { rounded }

@@ -7,6 +7,7 @@ pub const longest = 720
 // two curves that level off, one at a few hundred points and the other at tens of thousands.
 pub fn growth(gap: Tenths) -> Int {
   require gap >= 0
+  claim never panics
   claim 0 <= result <= longest
   claim (result == 0) == (gap == 0)
 

@@ -56,6 +56,10 @@ spec fn is_convincing(pitch: Pitch, seen: Impression) -> Bool {
 }
 
 pub fn rehearse(series: Series, pitch: Pitch) -> Rehearsal {
+  // He comes up with something for any figures that can be entered.
+  claim never panics
+  claim terminates
+
   claim result.pitch == pitch and result.crop.to <= series.records.size
   claim result.crop == chart.uncropped(series) or is_allowed(result.crop, series)
   claim result.tried.has(result.best)
@@ -112,6 +116,9 @@ fn rank(attempt: Attempt, pitch: Pitch) -> (Tenths, Int) {
 }
 
 fn try_out(series: Series, crop: Crop, played: [Trick]) -> Attempt {
+  require crop.to <= series.records.size and series.records[crop.from].value != 0
+  claim never panics
+
   Attempt { tricks: played, seen: measure.impression(chart.plot(series, crop, played)) }
 }
 
@@ -147,6 +154,7 @@ spec fn is_allowed(crop: Crop, series: Series) -> Bool {
 // Finds the run of records that best sells the claim by itself, preferring a longer one in a tie.
 // If no crop is allowed, nothing is cropped.
 fn best_crop(series: Series, pitch: Pitch) -> Crop {
+  claim never panics
   claim result == chart.uncropped(series) or is_allowed(result, series)
 
   sizes = measure.sizes(chart.original(series))

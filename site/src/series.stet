@@ -8,6 +8,10 @@ pub type Amount = Decimal(3)
 pub type Figure = Amount where -100_000_000_000 <= it <= 100_000_000_000
 pub const max_records = 120
 
+// The furthest that a figure and a running total can be from zero, in thousandths.
+pub const largest_figure = 100_000_000_000_000
+pub const largest_total = max_records * largest_figure
+
 pub data Record { label: Text, value: Figure }
 pub Record is Json
 
