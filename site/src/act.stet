@@ -3,7 +3,7 @@ import ./chart { Chart, is_honest }
 import ./measure
 import ./rehearsal { Pitch, Rehearsal, is_no_weaker, rehearse }
 import ./series { Series }
-import ./tricks { Trick }
+import ./tricks { Trick, are_same }
 
 // The latest thing to happen, which is what the puppet talks about.
 pub type Beat = opening | played(Trick) | pulled(Trick)
@@ -17,8 +17,16 @@ pub type Act {
   pub readonly worn: List<Trick> = [],
   pub readonly beat: Beat = :opening,
 }
+  // Nothing that's done to an act alters its figures, not even by a method that's added later.
+  claim every method { @series == old @series }
+  // His notebook is always about these figures.
   claim if @rehearsal is some(found) {
     found.crop.to <= @series.records.size and @series.records[found.crop.from].value != 0
+  }
+  claim if @rehearsal is some(found) { found.is_scored_on(@series) and found.picks_the_strongest() }
+  // Only a trick in the plan can reach the chart, so each has a tag.
+  claim every trick: Trick {
+    if @worn.has(trick) or @waiting.has(trick) { @plan.has(trick) }
   }
 
 pub fn Act.new(series: Series) -> Act {
@@ -40,12 +48,38 @@ pub fn Act.chart(self) -> Chart {
 
   claim if @worn.is_empty() { measure.gap(result, @series) == 0 }
 
+  // With all of a combination's tricks on, in whatever order, it's the very chart that he scored.
+  claim if @rehearsal is some(found) {
+    every attempt in found.tried {
+      if are_same(@worn, attempt.tricks) {
+        result == chart.plot(@series, found.crop, attempt.tricks)
+          and measure.impression(result) == attempt.seen
+      }
+    }
+  }
+
+  // Each record is drawn or listed as hidden, and a list is empty unless its trick is on.
+  claim result.marks.size + result.hidden.size == @series.records.size
+  claim every i, mark in result.marks { @series.records.get(result.start + i) == mark.record }
+  claim @worn.has(:crop) or result.hidden.is_empty()
+  claim @worn.has(:total) or result.buried().is_empty()
+
+  proof if @rehearsal is some(found) {
+    prove every attempt in found.tried {
+      if are_same(@worn, attempt.tricks) {
+        chart.plot(@series, found.crop, @worn) == chart.plot(@series, found.crop, attempt.tricks)
+      }
+    } by {
+      chart.the_order_of_tricks_makes_no_difference(@series, found.crop, @worn, attempt.tricks)
+    }
+  }
+
   chart.plot(@series, @rehearsal?.crop else chart.uncropped(@series), @worn)
 }
 
 // Goes back to the honest chart, with the strongest tricks for this claim waiting to be played.
 pub fn Act.sell(edit self, pitch: Pitch) {
-  claim @series == old @series and @worn.is_empty() and @waiting == @plan
+  claim @worn.is_empty() and @waiting == @plan
   claim @rehearsal == rehearse(@series, pitch)
   claim @rehearsal is some(found)
     and @plan == found.best.tricks
@@ -58,7 +92,8 @@ pub fn Act.sell(edit self, pitch: Pitch) {
 
 // Goes back to the honest chart, with these tricks waiting to be played.
 pub fn Act.begin(edit self, plan: [Trick]) {
-  claim @series == old @series and @worn.is_empty()
+  claim @worn.is_empty() and @plan == plan and @waiting == plan
+  claim @rehearsal == old @rehearsal
 
   @plan = plan
   @waiting = plan
@@ -67,7 +102,7 @@ pub fn Act.begin(edit self, plan: [Trick]) {
 }
 
 pub fn Act.play_next(edit self) {
-  claim @series == old @series
+  claim @rehearsal == old @rehearsal and @plan == old @plan
   claim @worn + @waiting == old @worn + old @waiting
   claim @waiting.size == max(old @waiting.size - 1, 0)
 
@@ -78,7 +113,7 @@ pub fn Act.play_next(edit self) {
 }
 
 pub fn Act.pull_off(edit self, trick: Trick) {
-  claim @series == old @series
+  claim @rehearsal == old @rehearsal and @plan == old @plan and @waiting == old @waiting
   claim every other: Trick {
     @worn.has(other) == (other != trick and (old @worn).has(other))
   }
@@ -89,7 +124,13 @@ pub fn Act.pull_off(edit self, trick: Trick) {
 }
 
 pub fn Act.put_back(edit self, trick: Trick) {
-  claim @series == old @series
+  claim @rehearsal == old @rehearsal and @plan == old @plan and @waiting == old @waiting
+
+  // It puts on just that trick, and only if he has already played it.
+  claim every other: Trick {
+    was_played = @plan.has(other) and not @waiting.has(other)
+    @worn.has(other) == ((old @worn).has(other) or (other == trick and was_played))
+  }
 
   if not @is_pulled_off(trick) { return }
   @worn.push(trick)
@@ -98,4 +139,54 @@ pub fn Act.put_back(edit self, trick: Trick) {
 
 pub fn Act.is_pulled_off(self, trick: Trick) -> Bool {
   @plan.has(trick) and not @waiting.has(trick) and not @worn.has(trick)
+}
+
+// Whatever was on the stage before, picking a claim and letting him finish leaves the chart that he
+// scored as the strongest.
+pub proof fn he_ends_on_his_strongest_chart(act: Act, pitch: Pitch) {
+  spec found = rehearse(act.series, pitch)
+  claim if performed(act, pitch) returns done and measure.impression(done.chart()) returns seen {
+    done.chart() == chart.plot(act.series, found.crop, found.best.tricks)
+      and seen == found.best.seen
+      and every other in found.tried { is_no_weaker(pitch, seen, other.seen) }
+  }
+}
+
+// Only the lemma above calls this.
+fn performed(act: Act, pitch: Pitch) -> Act {
+  spec found = rehearse(act.series, pitch)
+  claim result.series == act.series and result.rehearsal == found
+  claim result.worn == found.best.tricks and result.waiting.is_empty()
+
+  var next = act
+  next.sell(pitch)
+  sold = copy next
+  for count in 0..sold.plan.size {
+    invariant next.series == sold.series and next.rehearsal == sold.rehearsal
+    invariant next.worn + next.waiting == sold.plan and next.waiting.size == sold.plan.size - count
+
+    next.play_next()
+  }
+
+  next
+}
+
+pub proof fn putting_a_trick_back_undoes_pulling_it_off(act: Act, trick: Trick) {
+  require act.worn.has(trick) and not act.waiting.has(trick)
+  claim pulled_and_put_back(act, trick).chart() == act.chart()
+
+  spec crop = act.rehearsal?.crop else chart.uncropped(act.series)
+  chart.the_order_of_tricks_makes_no_difference(
+    act.series,
+    crop,
+    pulled_and_put_back(act, trick).worn,
+    act.worn,
+  )
+}
+
+spec fn pulled_and_put_back(act: Act, trick: Trick) -> Act {
+  var next = act
+  next.pull_off(trick)
+  next.put_back(trick)
+  next
 }

@@ -24,7 +24,7 @@ test "only a trick that was pulled off can be put back, and only once" {
   expect act.worn == [:crop]
 }
 
-type Step = sell(Pitch) | play_next | pull_off(Trick) | put_back(Trick)
+type Step = sell(Pitch) | watch(u8) | play_next | pull_off(Trick) | put_back(Trick)
 
 test "whatever happens, pulling off every trick restores the chart" (
   first: Figure,
@@ -38,6 +38,9 @@ test "whatever happens, pulling off every trick restores the chart" (
   for step in steps {
     match step {
       :sell(pitch) => act.sell(pitch)
+      :watch(row) => if act.rehearsal is some(found) {
+        act.begin(copy found.tried[row % found.tried.size].tricks)
+      }
       :play_next => act.play_next()
       :pull_off(trick) => act.pull_off(trick)
       :put_back(trick) => act.put_back(trick)

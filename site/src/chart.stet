@@ -1,8 +1,8 @@
 // Works out a chart from a series and a list of tricks. Every chart is made afresh from the series,
 // and never from another chart, so a trick that's removed can't leave anything behind.
 import ./axis { Axis }
-import ./series { Amount, Record, Series, largest_figure, max_records }
-import ./tricks { Trick }
+import ./series { Amount, Record, Series, largest_figure, largest_total, max_records }
+import ./tricks { Trick, are_same }
 
 // The records that cropping keeps, from position `from` up to but not including `to`.
 pub data Crop { from: Size, to: Size } where from < to
@@ -26,7 +26,8 @@ pub fn plot(series: Series, crop: Crop, tricks: [Trick]) -> Chart {
   claim never panics
   claim terminates
   claim every mark in result.marks {
-    (mark.plotted.units - result.axis.base).abs() <= axis.tallest
+    value = mark.plotted.units
+    value.abs() <= largest_total and (value - result.axis.base).abs() <= axis.tallest
   }
 
   // Putting the hidden records back on either side of the marks gives the series as it was entered.
@@ -73,6 +74,24 @@ pub fn plot(series: Series, crop: Crop, tricks: [Trick]) -> Chart {
     marks,
     is_inflated: tricks.has(:inflate),
   }
+}
+
+// A trick that's put back goes to the end of the list, so its place there mustn't matter.
+pub proof fn the_order_of_tricks_makes_no_difference(
+  series: Series,
+  crop: Crop,
+  first: [Trick],
+  second: [Trick],
+) {
+  require crop.to <= series.records.size and are_same(first, second)
+  claim plot(series, crop, first) == plot(series, crop, second)
+
+  spec one = plot(series, crop, first)
+  spec other = plot(series, crop, second)
+  prove every i, mark in one.marks { mark == other.marks[i] }
+  prove one.marks == other.marks
+  prove one.hidden == other.hidden
+  prove axis_for(one.marks, first) == axis_for(one.marks, second) by { unfold axis.fit }
 }
 
 // An honest chart has a plain bar for every record, exactly as tall as its entered value.
@@ -194,6 +213,9 @@ fn marks_for(records: [Record], is_total: Bool) -> List<Mark> {
 
 fn axis_for(marks: [Mark], tricks: [Trick]) -> Axis {
   require marks.size > 0
+  proved require every mark in marks { mark.plotted.units.abs() <= largest_total }
+  claim never panics
+  claim terminates
 
   values = marks.map(mark => mark.plotted.units)
   (some(least), some(most)) = (values.min(), values.max()) else panic("a chart has a mark")

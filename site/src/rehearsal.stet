@@ -45,6 +45,17 @@ pub spec fn is_no_weaker(pitch: Pitch, first: Impression, second: Impression) ->
   }
 }
 
+pub spec fn Rehearsal.picks_the_strongest(self) -> Bool {
+  @tried.has(@best) and every other in @tried { is_no_weaker(@pitch, @best.seen, other.seen) }
+}
+
+// Each attempt is scored on the very chart that its tricks would put on the stage.
+pub spec fn Rehearsal.is_scored_on(self, series: Series) -> Bool {
+  @crop.to <= series.records.size and every attempt in @tried {
+    attempt.seen == measure.impression(chart.plot(series, @crop, attempt.tricks))
+  }
+}
+
 // The same rule as `is_sold_by`, kept apart so that a slip there can't change the claims too.
 spec fn is_convincing(pitch: Pitch, seen: Impression) -> Bool {
   whole = 1000
@@ -62,8 +73,7 @@ pub fn rehearse(series: Series, pitch: Pitch) -> Rehearsal {
 
   claim result.pitch == pitch and result.crop.to <= series.records.size
   claim result.crop == chart.uncropped(series) or is_allowed(result.crop, series)
-  claim result.tried.has(result.best)
-  claim every other in result.tried { is_no_weaker(pitch, result.best.seen, other.seen) }
+  claim result.is_scored_on(series) and result.picks_the_strongest()
 
   // A tie goes to fewer tricks.
   claim every other in result.tried {
@@ -80,11 +90,6 @@ pub fn rehearse(series: Series, pitch: Pitch) -> Rehearsal {
 
   // The honest chart is always in the running, so his pick never makes a worse case than it does.
   claim any attempt in result.tried { attempt.tricks.is_empty() }
-
-  // Each attempt is scored on the very chart that its tricks would put on the stage.
-  claim every attempt in result.tried {
-    attempt.seen == measure.impression(chart.plot(series, result.crop, attempt.tricks))
-  }
 
   crop = best_crop(series, pitch)
   usual = combinations(crop != chart.uncropped(series))

@@ -7,3 +7,8 @@ pub table Trick | title: Str {
   stretch       | "Stretched axis"
   inflate       | "Inflated symbols"
 }
+
+// Whether two lists have the same tricks, in any order.
+pub spec fn are_same(first: [Trick], second: [Trick]) -> Bool {
+  every trick: Trick { first.has(trick) == second.has(trick) }
+}
