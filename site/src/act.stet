@@ -25,9 +25,8 @@ pub type Act {
   }
   claim if @rehearsal is some(found) { found.is_scored_on(@series) and found.picks_the_strongest() }
   // Only a trick in the plan can reach the chart, so each has a tag.
-  claim every trick: Trick {
-    if @worn.has(trick) or @waiting.has(trick) { @plan.has(trick) }
-  }
+  claim every trick in @worn { @plan.has(trick) }
+  claim every trick in @waiting { @plan.has(trick) }
 
 pub fn Act.new(series: Series) -> Act {
   claim result.series == series and result.worn.is_empty()

@@ -4,6 +4,20 @@ import ./backstage { Backstage }
 import ./controls { ClaimPicker, TrickRack }
 import ./stage { Stage }
 import ./toolbar { Toolbar }
+import ./act
+import ./show
+import ./shelf
+import ./link
+
+// An act's figures never change, so those on the stage can only be replaced by a new act. That only
+// happens as the page opens, from the toolbar or by a link, and never in the course of a show.
+claim never uses act.Act.new except [show.first_act, show.open]
+claim never uses show.open except [toolbar.save_and_open, toolbar.Choice, link.follow_link]
+
+// Saved figures change only when the editor is submitted, or by Forget and its Undo.
+claim never uses Storage.set except [shelf.save, shelf.forget]
+claim never uses shelf.save except [toolbar.save_and_open, toolbar.forget]
+claim never uses shelf.forget except [toolbar.forget]
 
 view Page() {
   <main class="dark">

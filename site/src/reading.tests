@@ -1,5 +1,6 @@
 // Reads the drawing on the stage, and the tables below it, back out of the page.
-import test_tabs { BrowserTab, css }
+import test_tabs { BrowserTab, css, open_tab }
+import ./series { Series }
 
 // One column of a table, counting from 1.
 pub fn cells(tab: BrowserTab, section: Str, place: Int) -> List<Text> {
@@ -8,6 +9,18 @@ pub fn cells(tab: BrowserTab, section: Str, place: Int) -> List<Text> {
 
 pub fn number_in(tab: BrowserTab, selector: Str, attribute: Str) -> F64 {
   tab.attribute(css(selector), attribute)?.to_float() else panic("that isn't a number")
+}
+
+// Opens a tab, and enters these figures as a teacher would.
+pub fn open_with(figures: Series) -> BrowserTab {
+  tab = open_tab("/")
+  tab.set_frame_rate(2)
+  tab.click("Enter your own")
+  tab.type("Title", figures.title)
+  tab.type("Unit", figures.unit)
+  tab.paste("Records", figures.records.map(record => "{record.label}, {record.value}").join("\n"))
+  tab.click("Draw the chart")
+  tab
 }
 
 // The real change, the apparent change and the gap between them.

@@ -6,18 +6,31 @@ import ./series { Series }
 data Shelf { series: List<Series> = [] }
 Shelf is Json
 
+// The figures are saved just as they are, and replace only those that have the same title.
+fn Shelf.put(edit self, entered: Series) {
+  claim @series.last() == entered
+  claim every other in old @series { other.title == entered.title or @series.has(other) }
+  claim every other in @series[..@series.size - 1] {
+    other.title != entered.title and (old @series).has(other)
+  }
+
+  @series.retain(other => other.title != entered.title)
+  @series.push(entered)
+}
+
+fn Shelf.remove(edit self, unwanted: Series) {
+  claim every other: Series {
+    @series.has(other) == (other != unwanted and (old @series).has(other))
+  }
+
+  @series.retain(other => other != unwanted)
+}
+
 live slot = storage.slot("shelf", Shelf {})
 pub live saved = @slot.value.series
 
 pub fn has_title(title: Str) -> Bool { @saved.any(series => series.title == title) }
 
-pub fn save(series: Series) {
-  @slot.change(it => {
-    it.series.retain(other => other.title != series.title)
-    it.series.push(series)
-  })
-}
+pub fn save(series: Series) { @slot.change(it => it.put(series)) }
 
-pub fn forget(series: Series) {
-  @slot.change(it => it.series.retain(other => other != series))
-}
+pub fn forget(series: Series) { @slot.change(it => it.remove(series)) }

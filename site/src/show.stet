@@ -12,7 +12,7 @@ import ./tricks { Trick }
 const wait_before_first_trick = 2s
 const wait_between_tricks = 3.5s
 
-pub var current = Act(shelf.saved.last() else samples.all[0])
+pub var current = first_act()
 pub var is_paused = false
 
 pub live chart = @current.chart()
@@ -26,27 +26,56 @@ task perform {
     await sleep(
       if @current.beat == :opening { wait_before_first_trick } else { wait_between_tricks }
     )
-    @current.play_next()
+    play_next()
   }
 }
 
-pub fn open(series: Series) { @current = Act(series) }
+fn first_act() -> Act { Act(shelf.saved.last() else samples.all[0]) }
+
+pub fn open(series: Series) {
+  claim @current.series == series and @current.worn.is_empty()
+
+  @current = Act(series)
+}
 
 pub fn sell(pitch: Pitch) {
+  claim @current.series == old @current.series
+  claim @current.rehearsal is some(found)
+    and found.pitch == pitch
+    and @current.waiting == found.best.tricks
+
   @current.sell(pitch)
   @is_paused = false
 }
 
 // Performs one of the other combinations that he tried.
 pub fn replay(plan: [Trick]) {
+  claim @current.series == old @current.series
+
   @current.begin(plan)
   @is_paused = false
 }
 
-pub fn toggle_pause() { @is_paused = not @is_paused }
+pub fn toggle_pause() {
+  claim @current == old @current
 
-pub fn play_next() { @current.play_next() }
+  @is_paused = not @is_paused
+}
 
-pub fn pull_off(trick: Trick) { @current.pull_off(trick) }
+pub fn play_next() {
+  claim @current.series == old @current.series
 
-pub fn put_back(trick: Trick) { @current.put_back(trick) }
+  @current.play_next()
+}
+
+pub fn pull_off(trick: Trick) {
+  claim @current.series == old @current.series
+
+  @current.pull_off(trick)
+}
+
+pub fn put_back(trick: Trick) {
+  claim @current.series == old @current.series
+
+  @current.put_back(trick)
+}

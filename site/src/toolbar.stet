@@ -15,8 +15,7 @@ pub view Toolbar() {
   var editing = Editing.closed
 
   fn finish(entered: Series) {
-    shelf.save(entered)
-    show.open(entered)
+    save_and_open(entered)
     @editing = :closed
   }
 
@@ -33,6 +32,13 @@ pub view Toolbar() {
   if @editing is :open(start) {
     <Editor start={start} on.finish={finish(value)} on.close={@editing = :closed}/>
   }
+}
+
+fn save_and_open(entered: Series) {
+  claim show.current.series == entered and shelf.save(entered) called
+
+  shelf.save(entered)
+  show.open(entered)
 }
 
 view FiguresMenu() {

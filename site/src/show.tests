@@ -1,0 +1,74 @@
+import json
+import test_tabs { BrowserTab, css, wait }
+import ./helpers { SmallFigures, small_series }
+import ./reading { cells, open_with, outlines, readings }
+
+with test_tabs
+
+type Step = sell(Pitch) | watch(u8) | pause | next | linger | cord(u8)
+type Steps = List<Step> where 6 <= it.size <= 14
+
+fn take_step(tab: BrowserTab, step: Step) {
+  match step {
+    :sell(pitch) => tab.click(pitch.label)
+    :watch(row) => click_in_row(tab, ".notebook tbody tr", row)
+    :pause => click_if_there(tab, ".prompt button:first-child")
+    :next => click_if_there(tab, ".prompt button:last-child")
+    :linger => wait(6s)
+    :cord(row) => click_in_row(tab, ".tag", row)
+  }
+}
+
+fn click_in_row(tab: BrowserTab, rows: Str, choice: Int) {
+  count = tab.count(css("{rows} button"))
+  if count > 0 {
+    tab.click(css("{rows}:nth-child({choice % count + 1}) button"))
+  }
+}
+
+fn click_if_there(tab: BrowserTab, selector: Str) {
+  if tab.count(css(selector)) > 0 { tab.click(css(selector)) }
+}
+
+// What the tags ought to list, going by the ledger: the cropped records, and then the buried ones.
+fn unreadable_records(tab: BrowserTab) -> List<Text> {
+  (dates, entered) = (cells(tab, "ledger", 1), cells(tab, "ledger", 2))
+  var cropped = List<Text>(), buried = List<Text>()
+  for i, plotted in cells(tab, "ledger", 3) {
+    if plotted == "Hidden" {
+      cropped.push("{dates[i]}: {entered[i]}")
+    } else if plotted != entered[i] {
+      buried.push("{dates[i]}: {entered[i]}")
+    }
+  }
+
+  cropped + buried
+}
+
+test "whatever a class does, the figures stay as entered and all that's hidden is listed" (
+  numbers: SmallFigures,
+  pitch: Pitch,
+  steps: Steps,
+) {
+  set_time_limit(120s)
+  figures = small_series(numbers)
+  entered = figures.records.map(record => series.amount_text(record.value))
+  tab = open_with(figures)
+  wait(3s)
+  (saved, drawn) = (tab.stored(:local, "shelf"), outlines(tab))
+  expect saved == "\{\"series\":[{json.encode(figures)}]}"
+
+  tab.click(pitch.label)
+  wait(6s)
+  for step in steps {
+    take_step(tab, step)
+    expect cells(tab, "ledger", 2) == entered
+    expect tab.stored(:local, "shelf") == saved
+    expect tab.texts(css(".hidden-records li")) == unreadable_records(tab)
+  }
+
+  while tab.is_visible("Next trick") { tab.click("Next trick") }
+  for title in tab.texts(css(".worn h3")) { tab.click("Pull off {title}") }
+  wait(3s)
+  expect outlines(tab) == drawn and readings(tab)[2] == "0"
+}
