@@ -9,8 +9,9 @@ pub data Shape { center: F64, width: F64, tip: F64, presence: F64 }
 
 pub data Tick { value: Int, presence: F64 }
 
-// A value's height on the plot is `offset + slope * value`.
-pub data Scale { offset: F64, slope: F64 }
+// A value's height on the plot is `offset + slope * (value - origin)`. The origin is subtracted
+// before anything is a float, or a shortened axis would distort large figures that barely differ.
+pub data Scale { origin: Int, offset: F64, slope: F64 }
 
 // `roundness` goes from 0 for bars to 1 for balloons. `gutter` is the room that the axis's labels
 // need, in characters.
@@ -23,7 +24,7 @@ pub data Frame {
   gutter: F64,
 }
 
-pub fn Scale.at(self, value: Int) -> F64 { @offset + @slope * F64(value) }
+pub fn Scale.at(self, value: Int) -> F64 { @offset + @slope * F64(value - @origin) }
 
 // Millions and billions are abbreviated, but only where that loses nothing.
 pub fn Tick.label(self) -> Text {
@@ -52,8 +53,7 @@ pub fn of(chart: Chart, series: Series) -> Frame {
 
 fn scale_of(axis: Axis) -> Scale {
   (bottom, top) = if axis.is_flipped { (axis.high, axis.low) } else { (axis.low, axis.high) }
-  slope = 1.0 / F64(top - bottom)
-  Scale { offset: -slope * F64(bottom), slope }
+  Scale { origin: bottom, offset: 0.0, slope: 1.0 / F64(top - bottom) }
 }
 
 fn shape_of(chart: Chart, series: Series, position: Int) -> Shape {
@@ -90,7 +90,8 @@ pub fn blend(from: Frame, to: Frame, progress: F64) -> Frame {
     ),
     ticks: blend_ticks(from.ticks, to.ticks, progress),
     scale: Scale {
-      offset: mix(from.scale.offset, to.scale.offset, progress),
+      origin: to.scale.origin,
+      offset: mix(from.scale.at(to.scale.origin), to.scale.offset, progress),
       slope: mix(from.scale.slope, to.scale.slope, progress),
     },
     base: mix(from.base, to.base, progress),

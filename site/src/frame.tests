@@ -25,6 +25,18 @@ test "a balloon that's four times as tall is four times as wide" {
   expect rounded([shapes[1].width / shapes[0].width]) == [4.0]
 }
 
+test "a shortened axis keeps huge figures that barely differ in proportion" {
+  huge = yearly([99_999_999_999, 99_999_999_999.002])
+  shown = of(chart.plot(huge, chart.uncropped(huge), [:shorten]), huge)
+  expect shown.base == 0.0 and rounded(shown.shapes.map(shape => shape.tip)) == [0.333333, 1.0]
+}
+
+test "a bar stays level with its value while the axis moves" {
+  moving = blend(framed([:stretch]), framed([each(Trick.shorten, Trick.flip)]), each(0.0, 0.3))
+  expect rounded(moving.shapes.map(shape => shape.tip))
+    == rounded(sales.records.map(record => moving.scale.at(record.value.units)))
+}
+
 test "an interrupted morph still ends exactly on its target" {
   interrupted = blend(framed([]), framed([:total, :inflate]), 0.3)
   expect blend(interrupted, framed([]), 1.0) == framed([])

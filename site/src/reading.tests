@@ -1,5 +1,6 @@
 // Reads the drawing on the stage, and the tables below it, back out of the page.
 import test_tabs { BrowserTab, css, open_tab }
+import ./ink { points_of }
 import ./series { Series }
 
 // One column of a table, counting from 1.
@@ -41,14 +42,8 @@ pub fn outlines(tab: BrowserTab) -> List<Text> {
 // The width and height of each mark, from left to right.
 pub fn mark_sizes(tab: BrowserTab) -> List<(F64, F64)> {
   outlines(tab).map(path => {
-    var xs = List<F64>(), ys = List<F64>()
-    for word in path.words() {
-      (x, some(y)) = word.cut(',') else continue
-      xs.push(x.to_float() else panic("a point has an x"))
-      ys.push(y.to_float() else panic("a point has a y"))
-    }
-
-    (extent(xs), extent(ys))
+    points = points_of(path)
+    (extent(points.map(point => point.0)), extent(points.map(point => point.1)))
   })
 }
 

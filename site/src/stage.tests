@@ -1,0 +1,74 @@
+import test_tabs { BrowserTab, css, wait }
+import ./helpers { SmallFigures, small_series, yearly }
+import ./ink { ink_of, shows_change }
+import ./nose
+import ./reading { cells, nose_growth, open_with, outlines, readings }
+import ./rehearsal { Pitch }
+import ./series { Figure, max_records }
+
+with test_tabs
+
+fn number(reading: Str) -> F64 {
+  reading.replace("−", "-").replace(",", "").replace("%", "").to_float()
+    else panic("that isn't a number")
+}
+
+fn finish_show(tab: BrowserTab) {
+  while tab.is_visible("Next trick") { tab.click("Next trick") }
+  wait(3s)
+}
+
+fn expect_stage_to_agree_with_readings(tab: BrowserTab) {
+  [real, apparent, gap] =
+    readings(tab).map(text => number(text)) else panic("there are three readings")
+  is_by_area = tab.is_visible("first to last balloon, by area")
+  inks = outlines(tab).map(path => ink_of(path, is_by_area))
+  expect shows_change(inks[0], inks[inks.size - 1], apparent)
+  expect ((apparent - real).abs() - gap).abs() <= 1e-9 * max(gap, 1.0)
+
+  // The nose has stopped growing long before a billion points.
+  tenths = (gap * 10.0).round().to_int_clamped(0, 10_000_000_000)
+  expect nose_growth(tab) == F64(nose.growth(tenths))
+}
+
+test "the drawing, the readings, the nose and the notebook agree on any combination" (
+  numbers: SmallFigures,
+  pitch: Pitch,
+  choice: u8,
+) {
+  set_time_limit(120s)
+  tab = open_with(small_series(numbers))
+  tab.click(pitch.label)
+  scores = cells(tab, "notebook", 2)
+  for row in [0, choice % scores.size] {
+    if row > 0 {
+      tab.click(css(".notebook tbody tr:nth-child({row + 1}) button"))
+    }
+
+    finish_show(tab)
+    expect_stage_to_agree_with_readings(tab)
+    expect pitch == :steady or readings(tab)[1] == scores[row]
+
+    worn = tab.texts(css(".worn h3")).join(" + ")
+    expect cells(tab, "notebook", 1)[row].replace(" His pick", "")
+      == if worn == "" { "No tricks" } else { worn }
+  }
+}
+
+test "the largest possible totals are drawn and measured in a browser too" {
+  set_time_limit(120s)
+  largest: Figure = 99_999_999_999.999
+  tab = open_with(yearly(List.filled(max_records, largest)))
+  tab.reload()
+  expect cells(tab, "ledger", 2).all(text => text == "99,999,999,999.999")
+  tab.click("Soaring")
+  tab.click("Watch Running total + Inflated symbols")
+  finish_show(tab)
+  expect cells(tab, "ledger", 3)[119] == "11,999,999,999,999.88"
+
+  // The last balloon is 120 times as tall as the first, and has 14,400 times its area.
+  expect readings(tab) == ["0%", "+1,439,900%", "1,439,900"]
+  tab.click("Watch Running total + Stretched axis + Inflated symbols")
+  finish_show(tab)
+  expect_stage_to_agree_with_readings(tab)
+}
