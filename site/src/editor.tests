@@ -1,4 +1,4 @@
-import test_tabs { BrowserTab, css, open_tab, wait }
+import test_tabs { BrowserTab, css, open_tab, role, wait }
 import ./reading { heights, nose_growth, readings }
 
 with test_tabs
@@ -7,6 +7,11 @@ fn fill_in(tab: BrowserTab, title: Str, lines: Str) {
   tab.click("Enter your own")
   tab.type("Title", title)
   tab.type("Records", lines)
+}
+
+fn choose(tab: BrowserTab, item: Str) {
+  tab.click("Choose figures")
+  tab.click(item)
 }
 
 test "figures entered in mid show end the show, and are still there after a reload" {
@@ -68,6 +73,24 @@ test "saved figures can be chosen beside the samples, forgotten, and brought bac
   tab.click("Choose figures")
   tab.click("Cones (yours)")
   expect readings(tab)[0] == "+50%"
+}
+
+test "saving or forgetting one series leaves the others as they were" {
+  tab = open_tab("/")
+  for (title, last) in [("Cones", 6), ("Tubs", 5), ("Lollies", 3), ("Cones", 8)] {
+    fill_in(tab, title, "May, 4\nJune, {last}")
+    tab.click("Draw the chart")
+  }
+
+  choose(tab, "Lollies (yours)")
+  choose(tab, "Forget “Lollies”")
+  tab.reload()
+  expect readings(tab)[0] == "+100%"
+  choose(tab, "Tubs (yours)")
+  expect readings(tab)[0] == "+25%"
+  tab.click("Choose figures")
+  own = tab.texts(role(:menuitemradio)).filter(text => text.ends_with("(yours)"))
+  expect own == ["Tubs (yours)", "Cones (yours)"]
 }
 
 test "figures are drawn even if they can't be saved" {

@@ -44,8 +44,10 @@ pub fn write(records: [Record]) -> Text {
 
 fn plain(value: Figure) -> Text { amount_text(value).replace(",", "").replace("−", "-") }
 
+// A byte order mark needs quotes too, since the reader drops one that starts the text.
 fn quoted(label: Str) -> Text {
-  if not label.bytes.any(byte => byte is ',' | ';' | '\t' | '"' | '\n' | '\r') { return label }
+  has_delimiter = label.bytes.any(byte => byte is ',' | ';' | '\t' | '"' | '\n' | '\r')
+  if not has_delimiter and not label.starts_with("\u{feff}") { return label }
   "\"{label.replace("\"", "\"\"")}\""
 }
 

@@ -35,8 +35,35 @@ test "a first record with a missing figure isn't mistaken for headings" {
 
 test "what's written reads back the same" (first: Figure, middle: List<Figure>, last: Figure) {
   var entered = series_from(first, middle, last)
-  entered.records[0].label = each("May", "May 1, 2026", "a;b", "the \"big\" day", "a\tb")
+  entered.records[0].label = each("May", "May 1, 2026", "a;b", "the \"big\" day", "a\tb", "\u{feff}May")
   expect read(entered.title, entered.unit, write(entered.records)).series == entered
+}
+
+// The pieces of a date that a reader of columns might trip over.
+table Piece       | text: Str {
+  word            | "May"
+  digit           | "7"
+  space           | " "
+  comma           | ","
+  semicolon       | ";"
+  tab             | "\t"
+  quote           | "\""
+  line_break      | "\n"
+  carriage_return | "\r"
+  byte_order_mark | "\u{feff}"
+}
+
+test "opening the editor and drawing again changes no record" (
+  first: List<Piece>,
+  last: List<Piece>,
+  figure: Figure,
+) {
+  cells =
+    [first, last].map(pieces => pieces.map(piece => piece.text).join("").replace("\"", "\"\""))
+  typed = "\"{cells[0]}x\",1\n\"x{cells[1]}\",{figure}"
+  entered = read("", "", typed).series
+  expect entered.records.map(record => record.value) == [1, figure]
+  expect read("", "", write(entered.records)).series == entered
 }
 
 test "no text makes the reader panic" (text: Text) { expect outcome(text) != "" }

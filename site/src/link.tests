@@ -1,5 +1,6 @@
 import test_tabs { BrowserTab, open_tab, wait }
-import ./reading { readings }
+import ./helpers { yearly }
+import ./reading { cells, readings }
 
 with test_tabs
 
@@ -36,6 +37,20 @@ test "a link works in a tab that's already open" {
   student = open_tab("/", browser: "phone")
   student.visit(copied_link(open_tab("/")))
   expect student.is_visible("Café #1 & co")
+}
+
+test "a link's figures are taken exactly, or else refused" {
+  (first, shown) = each(
+    ("99999999999.999", "99,999,999,999.999"),
+    ("1.0005", ""),
+    ("100000000000.001", ""),
+    ("0", ""),
+  )
+  sent = json.encode(Lesson { series: yearly([7, 2]), pitch: none }).replace("7.000", first)
+  student = open_tab("/#{codec.base64_url(sent)}")
+  expect student.is_visible("That link is damaged. Ask for it again.") == (shown == "")
+  expect cells(student, "ledger", 2)[0] == if shown == "" { "400" } else { shown }
+  expect student.stored(:local, "shelf") is none
 }
 
 test "a link that was cut short says so" {
