@@ -161,7 +161,6 @@ fn performed(act: Act, pitch: Pitch) -> Act {
   next.sell(pitch)
   sold = copy next
   for count in 0..sold.plan.size {
-    invariant next.series == sold.series and next.rehearsal == sold.rehearsal
     invariant next.worn + next.waiting == sold.plan and next.waiting.size == sold.plan.size - count
 
     next.play_next()

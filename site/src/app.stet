@@ -1,13 +1,13 @@
 import widgets/dialog
 import widgets/toasts
+import ./act
 import ./backstage { Backstage }
 import ./controls { ClaimPicker, TrickRack }
+import ./link
+import ./shelf
+import ./show
 import ./stage { Stage }
 import ./toolbar { Toolbar }
-import ./act
-import ./show
-import ./shelf
-import ./link
 
 // An act's figures never change, so those on the stage can only be replaced by a new act. That only
 // happens as the page opens, from the toolbar or by a link, and never in the course of a show.

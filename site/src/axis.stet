@@ -88,11 +88,6 @@ fn round_step(size: Int) -> Int {
   claim result > 0 and 2 * result <= max(5 * size, 2)
 
   var power = 1
-  while 5 * power < size {
-    invariant power == 1 or 1 < power < 2 * size
-
-    power *= 10
-  }
-
+  while 5 * power < size { power *= 10 }
   if size <= power { power } else if size <= 2 * power { 2 * power } else { 5 * power }
 }

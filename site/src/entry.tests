@@ -35,7 +35,8 @@ test "a first record with a missing figure isn't mistaken for headings" {
 
 test "what's written reads back the same" (first: Figure, middle: List<Figure>, last: Figure) {
   var entered = series_from(first, middle, last)
-  entered.records[0].label = each("May", "May 1, 2026", "a;b", "the \"big\" day", "a\tb", "\u{feff}May")
+  entered.records[0].label =
+    each("May", "May 1, 2026", "a;b", "the \"big\" day", "a\tb", "\u{feff}May")
   expect read(entered.title, entered.unit, write(entered.records)).series == entered
 }
 

@@ -119,8 +119,10 @@ proof fn round_alike(tenths: Int, part: Int, whole: Int, other_part: Int, other_
   claim 1000 * (other_part * whole - part * other_whole).abs() <= whole * other_whole
 
   spec both = whole * other_whole
+
+  // Multiply each rounding error by the other whole, so that `tenths` cancels between them.
   prove -both <= 2 * (tenths * whole - 1000 * part) * other_whole <= both
-  prove -both <= 2 * (tenths * other_whole - 1000 * other_part) * whole <= both
+    and -both <= 2 * (tenths * other_whole - 1000 * other_part) * whole <= both
 }
 
 pub spec fn is_change(change: Int, first: Int, last: Int) -> Bool {
