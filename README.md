@@ -30,29 +30,65 @@ The brief leaves these open. This is what the page does today.
   steady, the least variation between the largest mark and the smallest. All are rounded to a tenth
   of a percent, and a tie goes to fewer tricks.
 - **Which tricks hide data?** Cropping hides whole records, and a running total hides their own
-  figures. Each lists them. The other tricks still draw every record, though one can be too small to
-  see.
+  figures. Each lists them. A figure that's added to a total of zero is drawn as itself, so it isn't
+  listed: 5, −5, 3, 0, 4 is drawn as 5, 0, 3, 3, 7, which hides the −5, the 0 and the 4. The other
+  tricks still draw every record, though one can be too small to see.
+- **Is "1.200" ever twelve hundred?** A point is always read as a decimal point, even in a file
+  that's split by semicolons, where it may have been meant to mark thousands.
 
 ## The rules, and how they're checked
 
-These are proved of the code that works out the chart, for every call that returns.
+Each rule has what's proved, for any figures that can be entered, and then where that proof stops.
 
-- **He never alters an entered value.** Selling a claim, and playing, pulling or putting back a
-  trick, all leave the series as it was. Each mark plots its record's value or the exact running
-  total (act.stet, chart.stet).
-- **Removing every trick restores the original chart exactly,** axis and all. That chart has a plain
-  bar for every record, as tall as its value, and its gap is zero (act.stet).
-- **He picks the strongest of the combinations he tried,** each scored on the chart that its tricks
-  make (rehearsal.stet). Which ones he tries, and the arithmetic of the scores, are only tested.
-- **The crop's list of hidden records is precise.** Those and the drawn ones make up the series, in
-  order, with none lost or repeated. No other trick drops a record or pushes one off the axis
-  (chart.stet). The running total's list is only tested.
-- **A wider gap never gives a shorter nose,** and it has grown exactly when there's a gap (nose.stet).
+**He never alters an entered value** (chart, act, show, shelf, app).
+- Proved: each mark plots its record's value or the exact running total. Picking a claim, pausing,
+  watching a combination, and playing, pulling or putting back a trick all leave the figures on the
+  stage as they were, and write nothing to storage. Once the page has loaded, only the editor, the
+  menu of figures and a link open others, and only the editor, Forget and its Undo change what's
+  saved. Putting a series on the shelf replaces only one with the same title, and removing one keeps
+  the rest.
+- Only tested: reading what's typed or linked, and getting the shelf into the browser's storage and
+  back. The claims about the page rest on Stet's experimental model of one, and a new function in
+  show.stet needs its own claim that it keeps the figures.
 
-Everything else is only tested: reading what's typed, that extreme figures don't overflow, the
-drawing and its animation, the words and tables, the cords, saving and links. The page tests read
-back bar heights, balloon areas, the nose and the lists, and compare them with answers worked out by
-hand.
+**Removing every trick restores the original chart exactly** (chart, act).
+- Proved: with no tricks on, the chart is the original, axis and all. It has a plain bar for every
+  record, as tall as its value. Pulling a trick off removes just that one, and putting it back gives
+  the chart that was there before. The order of the tricks makes no difference.
+- Only tested: that each cord pulls its own trick, and that the drawing morphs all the way back.
+
+**He picks the strongest of the combinations he tried** (rehearsal, act).
+- Proved: none that he tried is stronger than his pick, a tie goes to fewer tricks, and the honest
+  chart is always among them. With all of a combination's tricks on, the chart is the very one that
+  he scored, so if he's left to finish, he ends on the strongest. He tries the axis upside down if,
+  and only if, nothing that he tried the right way up is convincing. A crop that hides anything keeps
+  at least three records and a third of the series. His notebook has all that he tried, strongest
+  first.
+- Only tested, on generated figures: that he tries every mix, that his crop is the best one, and that
+  his pick is at the top of the notebook when there's a tie.
+
+**Any trick that hides data lists precisely which records it hid** (chart, act).
+- Proved: the crop's list and the drawn records make up the series, in order, with none lost or
+  repeated. Just those on that list have no mark, which is how the table decides what's "Hidden". The
+  running total's list has just the drawn records whose marks show some other number, in order and
+  once each. No other trick drops a record, changes its number or pushes it off the axis.
+- Only tested: that the tags and the table print those lists.
+
+**His nose grows with the gap** (measure, nose).
+- Proved: the real change, the apparent change and the variation are each right to the nearest tenth
+  of a percent. The gap is the distance between the two changes. It's zero for an honest chart, and
+  can be zero only if the exact changes are within a tenth of a point. A wider gap never gives a
+  shorter nose, and the nose has grown exactly when there's a gap.
+- Only tested: that the SVG has the sizes that are measured. The tests work out heights and areas
+  from its paths, for generated figures and tricks, and compare them with the apparent change. Which
+  way an exact half is rounded is only tested too.
+
+**Extreme figures don't overflow.** It's proved that rehearsing, and working out the chart, the gap
+and the nose, never panic. The page checks at run time that what it passes to the last two is in
+range. Laying out and drawing such figures is only tested.
+
+Everything else is only tested, including how far each trick moves the axis, the animation, the
+labels and what he says.
 
 ## Other things that you'll notice
 
