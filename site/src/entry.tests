@@ -29,6 +29,15 @@ test "a figure is refused rather than rounded or guessed at" {
   expect outcome("a;1\nb;1,200").starts_with("Line 2 needs a plain number")
 }
 
+test "a figure isn't cut in two at its thousands comma" {
+  text = each("1,200\n1,350", "2001 1,200\n2002 1,350", "May, 950\nJune: $1,200")
+  expect outcome(text).contains("could mean 1,200 or 200.")
+}
+
+test "between semicolons, a point that may mark thousands is refused" {
+  expect outcome("2001;950\n2002;1.200").starts_with("Line 2 could mean 1200 or 1.2.")
+}
+
 test "a first record with a missing figure isn't mistaken for headings" {
   expect outcome("2001, n/a\n2002, 5\n2003, 6").starts_with("Line 1 needs a plain number")
 }
