@@ -76,4 +76,89 @@ test "opening the editor and drawing again changes no record" (
   expect read("", "", write(entered.records)).series == entered
 }
 
+// What a teacher or a spreadsheet may put between a date and its figure.
+table Gap         | text: Str {
+  comma           | ","
+  comma_and_space | ", "
+  semicolon       | ";"
+  tab             | "\t"
+  space           | " "
+  hard_space      | "\u{a0}"
+  colon           | ":"
+  price           | ": £"
+}
+
+// 1200.5, 1,200.5 and 1.200,5.
+type Notation = plain | english | continental
+
+type Dating = undated | counted | weekly | quarterly | monthly | daily | yearly
+
+table date_for(dating: Dating, count: Int) -> Text {
+  :undated   | _ => ""
+  :counted   | _ => "{count}"
+  :weekly    | _ => "Week {count}"
+  :quarterly | _ => "Q{count}"
+  :monthly   | _ => "May-2{count}"
+  :daily     | _ => "{count}/5/26"
+  :yearly    | _ => "200{count}"
+}
+
+data Style { dating: Dating, gap: Gap, notation: Notation, has_heading: Bool }
+
+fn Style.line(self, date: Str, figure: Str) -> Text {
+  if @dating == :undated { "{figure}\n" } else { "{date}{@gap.text}{figure}\n" }
+}
+
+fn Style.write(self, figures: [Amount]) -> Text {
+  var text = if @has_heading { @line("Date", "Sales") } else { "" }
+  for i, figure in figures {
+    english = amount_text(figure).replace("−", "-")
+    written = match @notation {
+      :plain => english.replace(",", "")
+      :english => english
+      :continental => english.replace(",", "_").replace(".", ",").replace("_", ".")
+    }
+
+    text.add(@line(date_for(@dating, i + 1), written))
+  }
+
+  text
+}
+
+// Whether there's only one way to take these figures, so that they mustn't be refused.
+fn Style.is_clear(self, figures: [Amount]) -> Bool {
+  @dating != :undated and match (@gap, @notation) {
+    (:tab, :plain) | (:tab, :english) | (:comma_and_space, :plain) => true
+    (:comma, :plain) => @has_heading or @dating is not (:counted | :weekly)
+    (:semicolon, :plain) => figures.all(figure => figure.units % 10 == 0)
+    else => false
+  }
+}
+
+type Digits = Int where -9999 <= it <= 9999
+
+test "however figures are written, they're read as they were meant or else refused" (
+  first: Digits,
+  last: Digits,
+  dating: Dating,
+  has_heading: Bool,
+) {
+  for gap in Gap.all {
+    for notation in Notation.all {
+      // Only semicolons give this notation away. README.md asks the owner about the rest.
+      if notation == :continental and (gap != :semicolon or dating == :undated) { continue }
+      style = Style { dating, gap, notation, has_heading }
+      for scale in [1, 10, 1000, 100_100, 10_000_000] {
+        meant = [first, last].map(digits => Amount.units(digits * scale))
+        reading = read("", "", style.write(meant)) catch _ {
+          expect first == 0 or not style.is_clear(meant)
+          continue
+        }
+
+        expect reading.series.records.map(record => Amount(record.value)) == meant
+      }
+    }
+  }
+}
+
 test "no text makes the reader panic" (text: Text) { expect outcome(text) != "" }
