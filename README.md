@@ -33,8 +33,10 @@ The brief leaves these open. This is what the page does today.
   figures. Each lists them. A figure that's added to a total of zero is drawn as itself, so it isn't
   listed: 5, −5, 3, 0, 4 is drawn as 5, 0, 3, 3, 7, which hides the −5, the 0 and the 4. The other
   tricks still draw every record, though one can be too small to see.
-- **Is "1.200" ever twelve hundred?** A point is always read as a decimal point, even in a file
-  that's split by semicolons, where it may have been meant to mark thousands.
+- **Do any teachers write 1.200,5 for 1,200.5?** Figures are read the English way, and only
+  semicolons between the columns make the page doubt that. So pasted from a German spreadsheet,
+  "1.200" is 1.2 and "1,250" is 1250, and a typed "2019 81,2" is a 2 dated "2019 81". The editor
+  could ask which notation is meant.
 
 ## The rules, and how they're checked
 
@@ -96,6 +98,9 @@ labels and what he says.
   negative, and has up to three decimals and a size of up to 100 billion. Anything else is refused,
   and never rounded. A first line of two cells with no digits is skipped as a heading, and the page
   says so.
+- A figure that could be taken in two ways is refused, with advice. That's "1.200" between
+  semicolons, and "Week 1,200", unless a heading or a line such as "Week 2,95" shows that a bare
+  comma ends the date.
 - He first finds the one crop that best suits the claim, keeping at least three records and a third
   of the series. Then he tries every mix of that crop, a running total, a shortened or stretched axis
   and inflated symbols.

@@ -8,7 +8,8 @@ pub data Problem { message: Text }
 // `headings` has the cells of a first row that was skipped because it names the columns.
 pub data Reading { series: Series, headings: List<Text> }
 
-data Row { line: Int, cells: List<Text> }
+// `written` is the row's line just as it was given, with its spaces and quotes.
+data Row { line: Int, written: Text, cells: List<Text> }
 
 pub fn read(title: Str, unit: Str, text: Str) -> Reading fails Problem {
   separator = separator_of(text)
@@ -20,6 +21,7 @@ pub fn read(title: Str, unit: Str, text: Str) -> Reading fails Problem {
   }
 
   records = rows.map(row => read_record(row, separator))
+  if separator == ',' and headings.is_empty() { refuse_cut_figures(rows) }
 
   if records.size < 2 {
     fail Problem { message: "Enter at least two records, one on each line." }
@@ -42,7 +44,7 @@ pub fn write(records: [Record]) -> Text {
   records.map(record => "{quoted(record.label)}, {plain(record.value)}").join("\n")
 }
 
-fn plain(value: Figure) -> Text { amount_text(value).replace(",", "").replace("−", "-") }
+fn plain(value: Amount) -> Text { amount_text(value).replace(",", "").replace("−", "-") }
 
 // A byte order mark needs quotes too, since the reader drops one that starts the text.
 fn quoted(label: Str) -> Text {
@@ -65,7 +67,9 @@ fn separator_of(text: Str) -> csv.Separator {
 }
 
 fn split_rows(text: Str, separator: csv.Separator) -> List<Row> {
-  var reader = csv.reader(csv.repair(text, separator), separator)
+  repaired = csv.repair(text, separator)
+  lines = repaired.lines()
+  var reader = csv.reader(repaired, separator)
   var rows = List<Row>()
   loop {
     has_row = reader.next() catch error {
@@ -75,7 +79,9 @@ fn split_rows(text: Str, separator: csv.Separator) -> List<Row> {
     if not has_row { return rows }
     var cells: List<Text> = reader.row.map(cell => Text(cell.trim()))
     while cells.last() == "" { _ = cells.pop() }
-    if not cells.is_empty() { rows.push(Row { line: reader.line, cells }) }
+    if not cells.is_empty() {
+      rows.push(Row { line: reader.line, written: lines[reader.line - 1], cells })
+    }
   }
 }
 
@@ -92,13 +98,47 @@ fn read_record(row: Row, separator: csv.Separator) -> Record {
     fail on_line(row.line, "needs a date and then a figure, as in “2026, 450”.")
   }
 
-  // Where cells are split by semicolons, a comma is usually a decimal mark.
+  // Between semicolons, a comma is usually a decimal mark, and a point may mark thousands.
   typed = row.cells[1].replace("−", "-")
   digits = if separator != ';' and has_thousands(typed) { typed.replace(",", "") } else { typed }
   amount = Amount.read(digits)
     else fail on_line(row.line, "needs a plain number such as 1200.5, with up to three decimals.")
+  if separator == ';' and typed.has('.') and has_thousands(unsigned(typed).replace(".", ",")) {
+    readings = "{typed.replace(".", "")} or {plain(amount)}"
+    fail on_line(row.line, "could mean {readings}. Leave out the point, or write {typed}0.")
+  }
+
   value = Figure.of(amount) else fail on_line(row.line, "is beyond 100 billion. Use a bigger unit.")
   Record { label: row.cells[0], value }
+}
+
+// “Week 1,200” may be 200 in week 1, or a figure of 1,200 that has been cut in two. It's only taken
+// as the first if another line, such as “Week 2,95”, shows that a bare comma ends the date.
+fn refuse_cut_figures(rows: [Row]) {
+  var doubts = List<Problem>()
+  for row in rows {
+    if not row.written.contains(row.cells.join(",")) { continue }
+    joined = "{last_word(row.cells[0])},{row.cells[1]}"
+    if not has_thousands(unsigned(joined)) { return }
+    figure = row.cells[1]
+    advice = "Write each line like “2026, 450”, or if it’s {figure}, add the heading “Date,Figure”."
+    doubts.push(on_line(row.line, "could mean {joined} or {figure}. {advice}"))
+  }
+
+  if doubts.first() is some(doubt) { fail doubt }
+}
+
+// A date such as “Q1”, “May-26” or “1/5/26” is all one word, so its end can't start a figure.
+fn last_word(date: Str) -> Str {
+  gap = date.bytes.find_last_where(byte => {
+    byte is not ('a'..='z' | 'A'..='Z' | '0'..='9' | '-' | '/' | '.')
+  })
+
+  if gap is some(position) { date[position + 1..] } else { date }
+}
+
+fn unsigned(number: Str) -> Str {
+  number.strip_prefix("-") else number.strip_prefix("+") else number
 }
 
 // Whether a number's commas all mark thousands, as in 12,345.6.

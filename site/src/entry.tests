@@ -34,8 +34,15 @@ test "a figure isn't cut in two at its thousands comma" {
   expect outcome(text).contains("could mean 1,200 or 200.")
 }
 
+test "a heading, a space, quotes or another line can show that a comma ends the date" {
+  text = each("Date,Figure\n1,200\n2,350", "1, 200\n2, 350", "\"1\",200\n2,\"350\"")
+  expect outcome(text) == "1=200 2=350"
+  expect outcome("Week 1,200\rWeek 2,95\r") == "Week 1=200 Week 2=95"
+}
+
 test "between semicolons, a point that may mark thousands is refused" {
   expect outcome("2001;950\n2002;1.200").starts_with("Line 2 could mean 1200 or 1.2.")
+  expect outcome("a;1.2340\nb;0.125\nc;1234.567") == "a=1.234 b=0.125 c=1234.567"
 }
 
 test "a first record with a missing figure isn't mistaken for headings" {
