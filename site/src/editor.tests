@@ -51,11 +51,32 @@ test "a half-filled form isn't thrown away without asking" {
   expect not tab.is_visible("Draw the chart") and tab.is_visible("Library visits")
 }
 
+test "the browser asks before a reload throws away what's been typed" {
+  tab = open_tab("/")
+  fill_in(tab, "Cones", "May, 120")
+  tab.reload()
+  expect tab.browser_messages() == ["Leave site?"]
+}
+
+fn open_file(tab: BrowserTab, text: Str) {
+  tab.add_file("cones.csv", "text/csv", text.bytes)
+  tab.type(css("input[type=file]"), "cones.csv")
+}
+
+test "a file replaces typed records only if the teacher agrees" {
+  (answer, kept) = each(("Keep editing", "May, 120"), ("Discard", "June,5"))
+  tab = open_tab("/")
+  fill_in(tab, "Cones", "May, 120")
+  open_file(tab, "June,5")
+  expect tab.value("Records") == "May, 120"
+  tab.click(answer)
+  expect tab.value("Records") == kept
+}
+
 test "a CSV file fills in the records" {
   tab = open_tab("/")
   tab.click("Enter your own")
-  tab.add_file("cones.csv", "text/csv", "\u{feff}Month,Cones\r\nMay,4\r\nJune,5\r\n".bytes)
-  tab.type(css("input[type=file]"), "cones.csv")
+  open_file(tab, "\u{feff}Month,Cones\r\nMay,4\r\nJune,5\r\n")
   expect tab.is_visible("2 records. “Month, Cones” is skipped as a heading.")
 }
 
