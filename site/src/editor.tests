@@ -1,5 +1,5 @@
 import test_tabs { BrowserTab, css, open_tab, role, wait }
-import ./reading { heights, nose_growth, readings }
+import ./reading { copied_address, heights, nose_growth, readings }
 
 with test_tabs
 
@@ -71,6 +71,43 @@ test "a file replaces typed records only if the teacher agrees" {
   expect tab.value("Records") == "May, 120"
   tab.click(answer)
   expect tab.value("Records") == kept
+}
+
+// Everything but typing and drawing that can be done while the editor is open.
+type Interruption = escape | cancel | reload | leave | follow_link | open_file
+
+test "the editor asks just when something that was typed would be lost" {
+  set_time_limit(120s)
+  interruption = Interruption.all[each(0..Interruption.all.size)]
+  field: Str? = each(none, "Title", "Unit", "Records")
+  tab = open_tab("/")
+  tab.click("Copy link")
+  tab.click(each("Enter your own", "Edit"))
+  if field is some(name) { tab.type(name, "An hour’s work") }
+
+  match interruption {
+    :escape => tab.press("escape")
+    :cancel => tab.click("Cancel")
+    :reload => tab.reload()
+    :leave => tab.visit("/?elsewhere")
+    :follow_link => tab.visit(copied_address(tab))
+    :open_file => open_file(tab, "May,4\nJune,5")
+  }
+
+  is_at_risk = match interruption {
+    :follow_link => false
+    :open_file => field == "Records"
+    else => field is not none
+  }
+
+  was_asked = tab.is_visible("Keep editing") or tab.browser_messages() == ["Leave site?"]
+  expect was_asked == is_at_risk
+
+  // A test's browser always agrees to leave.
+  if field is some(name) and interruption is not (:reload | :leave) {
+    if was_asked { tab.click("Keep editing") }
+    expect tab.value(name) == "An hour’s work"
+  }
 }
 
 test "a CSV file fills in the records" {

@@ -1,6 +1,6 @@
 import test_tabs { BrowserTab, open_tab, wait }
 import ./helpers { yearly }
-import ./reading { cells, readings }
+import ./reading { cells, copied_address, readings }
 
 with test_tabs
 
@@ -11,8 +11,7 @@ fn copied_link(tab: BrowserTab) -> Text {
   tab.click("Draw the chart")
   tab.click("Soaring")
   tab.click("Copy link")
-  (_, some(fragment)) = (tab.copied() else "").cut('#') else panic("a link has a fragment")
-  "/#{fragment}"
+  copied_address(tab)
 }
 
 test "a link performs the teacher's figures and claim on a student's device" {

@@ -24,6 +24,12 @@ pub fn open_with(figures: Series) -> BrowserTab {
   tab
 }
 
+// Where the link that was last copied leads.
+pub fn copied_address(tab: BrowserTab) -> Text {
+  (_, some(fragment)) = (tab.copied() else "").cut('#') else panic("a link has a fragment")
+  "/#{fragment}"
+}
+
 // The real change, the apparent change and the gap between them.
 pub fn readings(tab: BrowserTab) -> List<Text> { tab.texts(css(".reading")) }
 
