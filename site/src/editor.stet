@@ -1,5 +1,6 @@
 // The dialog in which a teacher enters figures.
 import icons { Icon }
+import router
 import uploads
 import widgets/dialog
 import widgets/toasts
@@ -7,6 +8,8 @@ import ./entry { Reading }
 import ./picture { Thumbnail }
 import ./series { Series }
 import ./shelf
+
+const discard_question = "Discard what you’ve typed?"
 
 data Draft { title: Text = "", unit: Text = "", lines: Text = "" }
 type Outcome = ready(Reading) | refused(Text)
@@ -21,22 +24,32 @@ fn Draft.outcome(self) -> Outcome {
   :ready(reading)
 }
 
+fn may_discard() -> Bool {
+  await dialog.confirm(discard_question, accept: "Discard", decline: "Keep editing")
+}
+
 pub view Editor(start: Series?, on.finish: Series, on.close) {
   var draft = draft_of(start)
   live outcome = @draft.outcome()
+  live is_touched = @draft != draft_of(start)
+
+  task guard_draft {
+    run while @is_touched
+
+    await router.ask_before_leaving(discard_question)
+  }
 
   action close() {
     skip if running
 
-    is_untouched = @draft == draft_of(start)
-    if is_untouched
-        or await dialog.confirm(
-          "Discard what you’ve typed?",
-          accept: "Discard",
-          decline: "Keep editing",
-        ) {
-      await on.close()
-    }
+    if not @is_touched or await may_discard() { await on.close() }
+  }
+
+  action replace_lines(lines: Text) {
+    restart if running
+
+    has_typed = not @draft.lines.is_blank() and @draft.lines != draft_of(start).lines
+    if not has_typed or await may_discard() { @draft.lines = lines }
   }
 
   <dialog.Dialog aria-label="Your figures" on.close={close()}>
@@ -66,7 +79,7 @@ pub view Editor(start: Series?, on.finish: Series, on.close) {
         if not @draft.lines.is_blank() { <Verdict outcome={@outcome}/> }
       </div>
       <footer>
-        <OpenFile on.open={@draft.lines = value}/>
+        <OpenFile on.open={replace_lines(value)}/>
         <button type="button" on.click={close()}>"Cancel"</button>
         <button class="primary" disabled={@outcome is :refused(_)}>"Draw the chart"</button>
       </footer>
