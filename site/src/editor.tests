@@ -196,3 +196,33 @@ test "a late Undo doesn't replace newer figures that have the same title" {
   tab.reload()
   expect readings(tab)[0] == "+100%"
 }
+
+test "a second untitled series doesn't erase the first without asking" {
+  tab = open_tab("/")
+  for last in [6, 8] {
+    fill_in(tab, "", "May, 4\nJune, {last}")
+    tab.click("Draw the chart")
+  }
+
+  expect readings(open_tab("/"))[0] == "+50%"
+  tab.click("Keep it")
+  tab.type("Title", "Tubs")
+  tab.click("Draw the chart")
+  expect readings(tab)[0] == "+100%"
+  choose(tab, "Our figures (yours)")
+  expect readings(tab)[0] == "+50%"
+}
+
+test "a late Undo offers to replace newer figures, rather than doing nothing" {
+  tab = open_tab("/")
+  fill_in(tab, "Cones", "May, 4\nJune, 6")
+  tab.click("Draw the chart")
+  choose(tab, "Forget “Cones”")
+  fill_in(tab, "Cones", "May, 4\nJune, 8")
+  tab.click("Draw the chart")
+  tab.click("Undo")
+  expect tab.is_visible("Replace your saved “Cones”?")
+  tab.click("Replace")
+  tab.reload()
+  expect readings(tab)[0] == "+50%"
+}
