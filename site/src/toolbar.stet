@@ -14,8 +14,8 @@ type Editing = closed | open(start: Series?)
 pub view Toolbar() {
   var editing = Editing.closed
 
-  fn finish(entered: Series) {
-    save_and_open(entered)
+  fn finish(entered: Series, start: Series?) {
+    save_and_open(entered, start)
     @editing = :closed
   }
 
@@ -30,14 +30,14 @@ pub view Toolbar() {
     </button>
   </div>
   if @editing is :open(start) {
-    <Editor start={start} on.finish={finish(value)} on.close={@editing = :closed}/>
+    <Editor start={start} on.finish={finish(value, start)} on.close={@editing = :closed}/>
   }
 }
 
-fn save_and_open(entered: Series) {
-  claim show.current.series == entered and shelf.save(entered) called
+fn save_and_open(entered: Series, edited: Series?) {
+  claim show.current.series == entered and shelf.save(entered, edited) called
 
-  shelf.save(entered)
+  shelf.save(entered, edited)
   show.open(entered)
 }
 
@@ -66,5 +66,5 @@ action forget(series: Series) {
 
   shelf.forget(series)
   is_undone = await toasts.show_with_button("“{series.title}” is no longer saved.", "Undo")
-  if is_undone and not shelf.has_title(series.title) { shelf.save(series) }
+  if is_undone and not shelf.has_title(series.title) { shelf.save(series, none) }
 }
