@@ -47,11 +47,12 @@ Each rule has what's proved, for any figures that can be entered, and then where
   watching a combination, and playing, pulling or putting back a trick all leave the figures on the
   stage as they were, and write nothing to storage. Once the page has loaded, only the editor, the
   menu of figures and a link open others, and only the editor, Forget and its Undo change what's
-  saved. Putting a series on the shelf replaces only one with the same title, and removing one keeps
-  the rest.
-- Only tested: reading what's typed or linked, and getting the shelf into the browser's storage and
-  back. The claims about the page rest on Stet's experimental model of one, and a new function in
-  show.stet needs its own claim that it keeps the figures.
+  saved. Putting a series on the shelf replaces only one with the same title, and only if it's told
+  that those very figures were given up. Removing one keeps the rest.
+- Only tested: reading what's typed or linked, that figures are given up only by editing them or by
+  agreeing to replace them, and getting the shelf into the browser's storage and back. The claims
+  about the page rest on Stet's experimental model of one, and a new function in show.stet needs its
+  own claim that it keeps the figures.
 
 **Removing every trick restores the original chart exactly** (chart, act).
 - Proved: with no tricks on, the chart is the original, axis and all. It has a plain bar for every
@@ -111,6 +112,8 @@ labels and what he says.
 - A crowded chart labels only some of its marks. The table below it has them all.
 - Your figures are kept in your browser, one series for each title, and the page opens on the latest.
   A link holds the figures themselves. Nothing is sent to a server.
+- The page asks before it throws away what you've typed, or saves over figures other than the ones
+  that you opened with Edit.
 
 ## The code
 

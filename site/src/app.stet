@@ -16,7 +16,8 @@ claim never uses show.open except [toolbar.save_and_open, toolbar.Choice, link.f
 
 // Saved figures change only when the editor is submitted, or by Forget and its Undo.
 claim never uses Storage.set except [shelf.save, shelf.forget]
-claim never uses shelf.save except [toolbar.save_and_open, toolbar.forget]
+claim never uses shelf.save except [toolbar.keep]
+claim never uses toolbar.keep except [toolbar.save_and_open, toolbar.forget]
 claim never uses shelf.forget except [toolbar.forget]
 
 view Page() {

@@ -9,6 +9,12 @@ fn fill_in(tab: BrowserTab, title: Str, lines: Str) {
   tab.type("Records", lines)
 }
 
+fn edit_to(tab: BrowserTab, lines: Str) {
+  tab.click("Edit")
+  tab.type("Records", lines)
+  tab.click("Draw the chart")
+}
+
 fn choose(tab: BrowserTab, item: Str) {
   tab.click("Choose figures")
   tab.click(item)
@@ -140,6 +146,7 @@ test "saving or forgetting one series leaves the others as they were" {
     tab.click("Draw the chart")
   }
 
+  tab.click("Replace")
   choose(tab, "Lollies (yours)")
   choose(tab, "Forget “Lollies”")
   tab.reload()
@@ -225,4 +232,21 @@ test "a late Undo offers to replace newer figures, rather than doing nothing" {
   tab.click("Replace")
   tab.reload()
   expect readings(tab)[0] == "+50%"
+}
+
+test "an edit is saved without a question, unless it would lose another tab's" {
+  tab = open_tab("/")
+  fill_in(tab, "Cones", "May, 4\nJune, 6")
+  tab.click("Draw the chart")
+  stale = open_tab("/")
+  edit_to(tab, "May, 4\nJune, 8")
+  edit_to(stale, "May, 4\nJune, 5")
+  expect readings(open_tab("/"))[0] == "+100%"
+
+  // This yes was for figures that have changed again since.
+  edit_to(tab, "May, 4\nJune, 7")
+  stale.click("Replace")
+  expect readings(open_tab("/"))[0] == "+75%"
+  stale.click("Replace")
+  expect readings(open_tab("/"))[0] == "+25%"
 }

@@ -1,5 +1,6 @@
 // The buttons for choosing, entering, editing and sharing figures.
 import icons { Icon }
+import widgets/dialog
 import widgets/menus
 import widgets/toasts
 import ./editor { Editor }
@@ -14,9 +15,10 @@ type Editing = closed | open(start: Series?)
 pub view Toolbar() {
   var editing = Editing.closed
 
-  fn finish(entered: Series, start: Series?) {
-    save_and_open(entered, start)
-    @editing = :closed
+  action finish(entered: Series, start: Series?) {
+    skip if running
+
+    if await save_and_open(entered, start) { @editing = :closed }
   }
 
   <div class="row">
@@ -34,11 +36,37 @@ pub view Toolbar() {
   }
 }
 
-fn save_and_open(entered: Series, edited: Series?) {
-  claim show.current.series == entered and shelf.save(entered, edited) called
+fn save_and_open(entered: Series, edited: Series?) -> Bool {
+  claim if result {
+    show.current.series == entered and keep(entered, edited) returned true
+  }
 
-  shelf.save(entered, edited)
+  if not await keep(entered, edited) { return false }
   show.open(entered)
+  true
+}
+
+// Saves a series, unless the teacher would rather keep the one that has its title.
+fn keep(series: Series, edited: Series?) -> Bool {
+  claim if result { shelf.save(series: series) returned none }
+
+  // Another tab may save while the question is open, and then it has to be asked again.
+  var given_up = edited
+  loop {
+    rival = shelf.save(series, given_up) else return true
+    if not await may_replace(rival) { return false }
+    given_up = rival
+  }
+}
+
+fn may_replace(saved: Series) -> Bool {
+  await dialog.confirm(
+    "Replace your saved “{saved.title}”?",
+    detail: "Its {saved.records.size} records will be lost. Each title holds one series.",
+    accept: "Replace",
+    decline: "Keep it",
+    is_destructive: true,
+  )
 }
 
 view FiguresMenu() {
@@ -66,5 +94,5 @@ action forget(series: Series) {
 
   shelf.forget(series)
   is_undone = await toasts.show_with_button("“{series.title}” is no longer saved.", "Undo")
-  if is_undone and not shelf.has_title(series.title) { shelf.save(series, none) }
+  if is_undone { _ = await keep(series, none) }
 }
