@@ -85,6 +85,17 @@ test "a paused show moves only when the teacher asks" {
   expect readings(tab)[2] == "121.9" and not tab.is_visible("Next trick")
 }
 
+test "the show waits while its tab is hidden" {
+  tab = open_tab("/")
+  tab.click("Collapsing")
+  tab.hide()
+  wait(20s)
+  tab.show()
+  expect tab.texts(css(".worn h3")) == []
+  wait(4s)
+  expect tab.texts(css(".worn h3")) == ["Cropped dates"] and nose_growth(tab) == 140.0
+}
+
 test "picking another claim in the middle of a paused trick starts over from the honest chart" {
   tab = open_tab("/")
   tab.click("Soaring")
