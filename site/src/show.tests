@@ -1,5 +1,5 @@
 import json
-import test_tabs { BrowserTab, css, wait }
+import test_tabs { BrowserTab, css, open_tab, wait }
 import ./helpers { SmallFigures, small_series }
 import ./reading { cells, open_with, outlines, readings }
 
@@ -71,4 +71,33 @@ test "whatever a class does, the figures stay as entered and all that's hidden i
   for title in tab.texts(css(".worn h3")) { tab.click("Pull off {title}") }
   wait(3s)
   expect outlines(tab) == drawn and readings(tab)[2] == "0"
+}
+
+// The tab is hidden and shown by turns, for this many half seconds each.
+type Spell = Int where 1 <= it <= 16
+type Spells = List<Spell> where 1 <= it.size <= 5
+
+test "however the tab comes and goes, each trick is watched before the next" (spells: Spells) {
+  set_time_limit(120s)
+  tab = open_tab("/")
+  tab.set_frame_rate(2)
+  tab.click("Collapsing")
+  var played = 0, watched = 0s
+  for i, spell in spells {
+    is_showing = i % 2 == 1
+    if is_showing { tab.show() } else { tab.hide() }
+    for _ in 0..spell {
+      wait(500ms)
+      if is_showing { watched += 500ms }
+      if tab.count(css(".worn")) > played {
+        expect watched >= 1.5s
+        played += 1
+        watched = 0s
+      }
+    }
+  }
+
+  tab.show()
+  wait(11s)
+  expect tab.count(css(".worn")) == 3
 }
