@@ -7,7 +7,7 @@ experimental, and this one has been tried only in Chromium.
 1. Choose some made-up figures, or **enter your own**: type them, paste two columns from a
    spreadsheet, or open a CSV file.
 2. **Pick a claim**: soaring, collapsing or holding steady. He plays his tricks one at a time, and
-   you can pause him.
+   you can pause him. He waits while the tab is hidden.
 3. **Pull the tricks off** by their cords, in any order, until the chart is honest again.
 
 Below the stage, one table shows what became of each record, and another has every combination he

@@ -1,4 +1,5 @@
 // The state of the show, and what the audience can do to it.
+import tab
 import ./act { Act }
 import ./measure
 import ./rehearsal { Pitch }
@@ -18,8 +19,9 @@ pub var is_paused = false
 pub live chart = @current.chart()
 pub live gap = measure.gap(@chart, @current.series)
 
+// A hidden tab draws nothing, so tricks that were played there would all land in one morph.
 task perform {
-  run while not @current.waiting.is_empty() and not @is_paused
+  run while not @current.waiting.is_empty() and not @is_paused and tab.visible
   restart on @current
 
   loop {
