@@ -1,4 +1,4 @@
-import test_tabs { BrowserTab, css, wait }
+import test_tabs { BrowserTab, css, open_tab, wait }
 import ./helpers { SmallFigures, small_series, yearly }
 import ./ink { ink_of, shows_change }
 import ./nose
@@ -71,4 +71,12 @@ test "the largest possible totals are drawn and measured in a browser too" {
   tab.click("Watch Running total + Stretched axis + Inflated symbols")
   finish_show(tab)
   expect_stage_to_agree_with_readings(tab)
+}
+
+test "long dates that differ only in the middle can be told apart on the chart" {
+  tab = open_tab("/")
+  tab.click("Enter your own")
+  tab.paste("Records", "January 10, 2026\t4\nJanuary 20, 2026\t5\nJanuary 30, 2026\t6")
+  tab.click("Draw the chart")
+  expect tab.texts(css(".date")) == ["January 10,…", "January 20,…", "January 30,…"]
 }
