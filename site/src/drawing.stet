@@ -56,6 +56,10 @@ pub fn Area.place(self, texts: [Text], shapes: [Shape]) -> List<Label> {
   })
 }
 
+pub fn Area.place_dates(self, dates: [Text], shapes: [Shape]) -> List<Label> {
+  @place(dates.map(date => clipped(date)), shapes)
+}
+
 // A label near either edge is moved in, so that it isn't cut off.
 fn Area.label(self, index: Int, text: Str, shape: Shape) -> Label {
   inset = half_width(text) - 6.0
@@ -69,7 +73,7 @@ fn Label.is_clear_of(self, other: Label) -> Bool {
 fn half_width(text: Str) -> F64 { F64(text.char_count()) * char_width / 2.0 }
 
 // A long date loses its middle, since its end is often the year.
-pub fn clipped(date: Str) -> Text {
+fn clipped(date: Str) -> Text {
   count = date.char_count()
   if count <= longest_label { return date }
   var kept = "", position = 0

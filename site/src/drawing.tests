@@ -5,17 +5,19 @@ import ./measure
 import ./series { Amount, Figure, Series }
 import ./tricks { Trick }
 
-// Which of six evenly spaced marks get a label.
-fn labeled(text: Text, width: F64) -> List<Int> {
-  area = Area { left: 0.0, top: 0.0, width, height: 100.0 }
-  shapes = List.filled_by(6, i => Shape {
-    center: (F64(i) + 0.5) / 6.0,
+fn evenly_spaced(count: Size) -> List<Shape> {
+  List.filled_by(count, i => Shape {
+    center: (F64(i) + 0.5) / F64(count),
     width: 0.1,
     tip: 1.0,
     presence: 1.0,
   })
+}
 
-  area.place(List.filled(6, text), shapes).map(label => label.index)
+// Which of six evenly spaced marks get a label.
+fn labeled(text: Text, width: F64) -> List<Int> {
+  area = Area { left: 0.0, top: 0.0, width, height: 100.0 }
+  area.place(List.filled(6, text), evenly_spaced(6)).map(label => label.index)
 }
 
 expect labeled("2026", 600.0) == [0, 1, 2, 3, 4, 5]
@@ -24,6 +26,40 @@ expect labeled("September 2026", 330.0) == [0, 5]
 
 expect clipped("September 2026") == "September 2026"
 expect clipped("25 décembre 2026") == "25 déce…e 2026"
+
+table Word  | text: Str {
+  weekday   | "Wednesday,"
+  month     | "September"
+  day       | "10"
+  later_day | "20"
+  year      | "2026"
+}
+
+type Words = List<Word> where it.size <= 4
+type Middles = List<Words> where 2 <= it.size <= 12
+
+test "different dates get different labels, which don't overlap" (
+  start: Words,
+  middles: Middles,
+  end: Words,
+) {
+  dates = middles.map(
+    middle => [start, middle, end].flat_map(words => words.map(word => word.text)).join(" ")
+  )
+  area = Area { left: 0.0, top: 0.0, width: each(270.0, 620.0), height: 100.0 }
+  labels = area.place_dates(dates, evenly_spaced(dates.size))
+  expect labels[0].index == 0
+  if dates.all(date => date.char_count() <= 18) { expect labels.last()?.index == dates.size - 1 }
+  for i, label in labels {
+    date = dates[label.index]
+    expect label.text.split_text("…").list().all(part => date.contains(part))
+    expect label.text == date or dates.any(other => other.char_count() > 14)
+    for earlier in labels[..i] {
+      expect (earlier.text == label.text) == (dates[earlier.index] == date)
+      expect earlier.x + half_width(earlier.text) <= label.x - half_width(label.text) + 0.01
+    }
+  }
+}
 
 // This is far larger than any screen, so that rounding the coordinates hides next to nothing.
 const poster = Area { left: 0.0, top: 0.0, width: 200_000.0, height: 100_000.0 }

@@ -82,7 +82,7 @@ view Labels(chart: Chart, shown: Frame, area: Area) {
 
   shapes = shown.shapes[chart.start..end]
 
-  for label in area.place(chart.marks.map(mark => drawing.clipped(mark.record.label)), shapes) {
+  for label in area.place_dates(chart.marks.map(mark => mark.record.label), shapes) {
     <text class="date" x={label.x} y={area.y(0.0) + 21.0} opacity={shapes[label.index].presence}>
       {label.text}
     </text>
