@@ -109,7 +109,8 @@ labels and what he says.
   those mixes is, he tries them all again with the axis upside down.
 - The remaining tricks are worked out afresh when one is pulled off, so the nose can grow when you
   expect it to shrink. Its ruler is compressed toward the far end.
-- A crowded chart labels only some of its marks. The table below it has them all.
+- A crowded chart labels only some of its marks, and long dates are shortened, though never so that
+  two look alike. The table below it has them all in full.
 - Your figures are kept in your browser, one series for each title, and the page opens on the latest.
   A link holds the figures themselves. Nothing is sent to a server.
 - The page asks before it throws away what you've typed, or saves over figures other than the ones

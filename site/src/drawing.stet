@@ -56,8 +56,10 @@ pub fn Area.place(self, texts: [Text], shapes: [Shape]) -> List<Label> {
   })
 }
 
+// Dates may stay too long for both ends to fit, and then only the first is placed.
 pub fn Area.place_dates(self, dates: [Text], shapes: [Shape]) -> List<Label> {
-  @place(dates.map(date => clipped(date)), shapes)
+  labels = @place(shortened(dates), shapes)
+  labels.filter(label => label.index == 0 or label.is_clear_of(labels[0]))
 }
 
 // A label near either edge is moved in, so that it isn't cut off.
@@ -71,6 +73,32 @@ fn Label.is_clear_of(self, other: Label) -> Bool {
 }
 
 fn half_width(text: Str) -> F64 { F64(text.char_count()) * char_width / 2.0 }
+
+// Shortens long dates, but never so that different ones look alike.
+fn shortened(dates: [Text]) -> List<Text> {
+  short = dates.map(date => clipped(date))
+  if Set.of(short).size == Set.of(dates).size { short } else { without_shared_words(dates) }
+}
+
+// Drops words that all the dates end or start with, until they fit or there are no more.
+fn without_shared_words(dates: [Text]) -> List<Text> {
+  var kept = dates.map(date => date[..]), before = "", after = ""
+  while kept.any(date => date.char_count() > longest_label) {
+    ends = kept.map(date => date.cut_last(' '))
+    starts = kept.map(date => date.cut(' '))
+    if ends.all(((_, last)) => last is not none and last == ends[0].1) {
+      kept = ends.map(((rest, _)) => rest)
+      after = "…"
+    } else if starts.all(((first, rest)) => rest is not none and first == starts[0].0) {
+      kept = starts.filter_map(((_, rest)) => rest)
+      before = "…"
+    } else {
+      break
+    }
+  }
+
+  kept.map(date => "{before}{date}{after}")
+}
 
 // A long date loses its middle, since its end is often the year.
 fn clipped(date: Str) -> Text {

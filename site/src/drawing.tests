@@ -27,6 +27,9 @@ expect labeled("September 2026", 330.0) == [0, 5]
 expect clipped("September 2026") == "September 2026"
 expect clipped("25 décembre 2026") == "25 déce…e 2026"
 
+expect shortened(["Week beginning 7 September 2026", "Week beginning 14 September 2026"])
+  == ["…beginning 7…", "…beginning 14…"]
+
 table Word  | text: Str {
   weekday   | "Wednesday,"
   month     | "September"
