@@ -56,9 +56,11 @@ Each rule has what's proved, for any figures that can be entered, and then where
 
 **Removing every trick restores the original chart exactly** (chart, act).
 - Proved: with no tricks on, the chart is the original, axis and all. It has a plain bar for every
-  record, as tall as its value. Pulling a trick off removes just that one, and putting it back gives
-  the chart that was there before. The order of the tricks makes no difference.
-- Only tested: that each cord pulls its own trick, and that the drawing morphs all the way back.
+  record, as tall as its value. Pulling a trick off removes just that one, even while others are on,
+  and putting it back gives the chart that was there before. The order of the tricks makes no
+  difference.
+- Only tested: that each cord and each Put back button works its own trick, and that the drawing
+  morphs all the way back.
 
 **He picks the strongest of the combinations he tried** (rehearsal, act).
 - Proved: none that he tried is stronger than his pick, a tie goes to fewer tricks, and the honest
@@ -81,7 +83,8 @@ Each rule has what's proved, for any figures that can be entered, and then where
 - Proved: the real change, the apparent change and the variation are each right to the nearest tenth
   of a percent. The gap is the distance between the two changes. It's zero for an honest chart, and
   can be zero only if the exact changes are within a tenth of a point. A wider gap never gives a
-  shorter nose, and the nose has grown exactly when there's a gap.
+  shorter nose, and the nose has grown exactly when there's a gap. From 1 point to 10,000, twice the
+  gap gives a longer one.
 - Only tested: that the SVG has the sizes that are measured. The tests work out heights and areas
   from its paths, for generated figures and tricks, and compare them with the apparent change. Which
   way an exact half is rounded is only tested too.
@@ -90,8 +93,11 @@ Each rule has what's proved, for any figures that can be entered, and then where
 and the nose, never panic. The page checks at run time that what it passes to the last two is in
 range. Laying out and drawing such figures is only tested.
 
-Everything else is only tested, including how far each trick moves the axis, the animation, the
-labels and what he says.
+**The tricks on the axis do something** (axis). It's proved that a shortened axis starts above zero if
+every mark is above 0.001, and that a stretched one has more padding than the marks have variation.
+
+Everything else is only tested, including just where those axes start, the animation, the labels and
+what he says.
 
 ## Other things that you'll notice
 

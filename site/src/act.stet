@@ -60,8 +60,22 @@ pub fn Act.chart(self) -> Chart {
   // Each record is drawn or listed as hidden, and a list is empty unless its trick is on.
   claim result.marks.size + result.hidden.size == @series.records.size
   claim every i, mark in result.marks { @series.records.get(result.start + i) == mark.record }
+  claim every i, record in result.hidden {
+    @series.records.get(if i < result.start { i } else { i + result.marks.size }) == record
+  }
+
   claim @worn.has(:crop) or result.hidden.is_empty()
   claim @worn.has(:total) or result.buried().is_empty()
+
+  // Whichever tricks are left on, each mark is its own figure or the exact running total.
+  claim every i, mark in result.marks {
+    carried = if @worn.has(:total) and i > 0 { result.marks[i - 1].plotted.units } else { 0 }
+    mark.plotted.units == carried + mark.record.value.units
+  }
+
+  // A trick that's pulled off leaves the chart at once, even while others are on.
+  claim result.is_inflated == @worn.has(:inflate) and result.axis.is_flipped == @worn.has(:flip)
+  claim result.axis.base == 0 or @worn.has(:flip) or @worn.has(:shorten) or @worn.has(:stretch)
 
   proof if @rehearsal is some(found) {
     prove every attempt in found.tried {

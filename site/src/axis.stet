@@ -42,6 +42,14 @@ pub fn fit(least: Int, most: Int, tricks: [Trick]) -> Axis {
   claim result.is_flipped == tricks.has(:flip)
   claim result.base == 0 or tricks.has(:flip) or tricks.has(:shorten) or tricks.has(:stretch)
 
+  // An axis is shortened if there's room, and a stretched one is mostly padding.
+  claim (result.low > 0) == (tricks.has(:shorten) and least > 1)
+  claim if tricks.has(:stretch) and not tricks.has(:shorten) { least - result.low > most - least }
+
+  claim if not result.is_flipped and (result.low > 0 or tricks.has(:stretch)) {
+    result.base == result.low
+  }
+
   is_flipped = tricks.has(:flip)
   is_shortened = tricks.has(:shorten) and least > 0
   is_stretched = tricks.has(:stretch)

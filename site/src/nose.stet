@@ -24,4 +24,10 @@ pub proof fn a_wider_gap_never_gives_a_shorter_nose(narrow: Tenths, wide: Tenths
   claim growth(narrow) <= growth(wide)
 }
 
+// That alone would let the nose stand still. As far as the ruler is marked, it can be seen to move.
+pub proof fn twice_the_gap_gives_a_longer_nose(narrow: Tenths, wide: Tenths) {
+  require 10 <= narrow <= 100_000 and 2 * narrow <= wide
+  claim growth(narrow) < growth(wide)
+}
+
 expect growth(800) == 225 + 6

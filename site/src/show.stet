@@ -72,6 +72,9 @@ pub fn play_next() {
 
 pub fn pull_off(trick: Trick) {
   claim @current.series == old @current.series
+  claim every other: Trick {
+    @current.worn.has(other) == (other != trick and (old @current).worn.has(other))
+  }
 
   @current.pull_off(trick)
 }
