@@ -24,19 +24,26 @@ The brief leaves these open. This is what the page does today.
 
 - **What is "the change"?** It's from the first figure to the last, as a percentage of the first. The
   apparent change compares the first and last marks on his chart, by height for bars and by area for
-  balloons. So the first figure can't be 0, and a trick that only flattens the middle of a series
-  barely moves the nose.
+  balloons. So the first figure can't be 0, and the nose misses a lie about the middle of a
+  series: he sells 100, 200, 100 as holding steady with a nose of 0. For that claim, it could measure
+  the variation that he hides instead.
 - **What is "strongest"?** It's the biggest apparent rise, the biggest apparent fall, or for holding
   steady, the least variation between the largest mark and the smallest. All are rounded to a tenth
   of a percent, and a tie goes to fewer tricks.
 - **Which tricks hide data?** Cropping hides whole records, and a running total hides their own
   figures. Each lists them. A figure that's added to a total of zero is drawn as itself, so it isn't
   listed: 5, −5, 3, 0, 4 is drawn as 5, 0, 3, 3, 7, which hides the −5, the 0 and the 4. The other
-  tricks still draw every record, though one can be too small to see.
+  tricks still draw every record, and say that they hide none, though one can be too small to see.
+  With 120 records soaring, the first balloon is about a pixel. Such records could be listed too.
 - **Do any teachers write 1.200,5 for 1,200.5?** Figures are read the English way, and only
   semicolons between the columns make the page doubt that. So pasted from a German spreadsheet,
   "1.200" is 1.2 and "1,250" is 1250, and a typed "2019 81,2" is a 2 dated "2019 81". The editor
   could ask which notation is meant.
+- **Is the first line a heading?** The page goes by whether it has a digit. So "Month, 2026" is drawn
+  as a record, "Year, CO2" is refused, and "May, n/a" is skipped, with a notice. The editor could ask.
+- **How safe do saved figures have to be?** They're only in the browser's local storage. A browser
+  that's killed can lose the last minute's, and if the stored text is damaged, the page opens with
+  none and doesn't say why. A copied link is the only backup.
 
 ## The rules, and how they're checked
 
