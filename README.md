@@ -112,9 +112,9 @@ what he says.
   negative, and has up to three decimals and a size of up to 100 billion. Anything else is refused,
   and never rounded. A first line of two cells with no digits is skipped as a heading, and the page
   says so.
-- A figure that could be taken in two ways is refused, with advice. That's "1.200" between
-  semicolons, and "Week 1,200", unless a heading or a line such as "Week 2,95" shows that a bare
-  comma ends the date.
+- Two kinds of figure are refused as ambiguous, with advice: "1.200" between semicolons, and
+  "Week 1,200". The second is read as 200 if there's a heading, or if a line such as "Week 2,95" shows
+  that a bare comma ends the date.
 - He first finds the one crop that best suits the claim, keeping at least three records and a third
   of the series. Then he tries every mix of that crop, a running total, a shortened or stretched axis
   and inflated symbols.
