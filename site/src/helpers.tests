@@ -1,8 +1,8 @@
 import ./series { Amount, Figure, Record, Series }
 
-// A series whose records are labeled 2001, 2002 and so on.
-pub fn yearly(values: [Figure]) -> Series {
-  records = List.filled_by(values.size, i => Record { label: "{2001 + i}", value: values[i] })
+// A series whose records are labeled with one year after another.
+pub fn yearly(values: [Figure], first_year: Int = 2001) -> Series {
+  records = List.filled_by(values.size, i => Record { label: "{first_year + i}", value: values[i] })
   Series { title: "Sales", unit: "crates", records }
 }
 

@@ -45,6 +45,12 @@ pub fn outlines(tab: BrowserTab) -> List<Text> {
   })
 }
 
+// Which marks are darker, counting from 0 on the left.
+pub fn darker_marks(tab: BrowserTab) -> List<Int> {
+  places = List.filled_by(tab.count(css(".mark")), i => i)
+  places.filter(i => tab.count(css(".marks > .measured:nth-child({i + 1})")) == 1)
+}
+
 // The width and height of each mark, from left to right.
 pub fn mark_sizes(tab: BrowserTab) -> List<(F64, F64)> {
   outlines(tab).map(path => {

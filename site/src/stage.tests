@@ -2,7 +2,7 @@ import test_tabs { BrowserTab, css, open_tab, wait }
 import ./helpers { SmallFigures, small_series, yearly }
 import ./ink { ink_of, shows_change }
 import ./nose
-import ./reading { cells, nose_growth, open_with, outlines, readings }
+import ./reading { cells, darker_marks, nose_growth, open_with, outlines, readings }
 import ./rehearsal { Pitch }
 import ./series { Figure, max_records }
 
@@ -53,6 +53,64 @@ test "the drawing, the readings, the nose and the notebook agree on any combinat
     expect cells(tab, "notebook", 1)[row].replace(" His pick", "")
       == if worn == "" { "No tricks" } else { worn }
   }
+}
+
+test "his nose measures the spike that he hides to sell holding steady" {
+  tab = open_with(yearly([2.5, 1.8, 0.9, 2.6, 9.1, 7.3, 2.5], first_year: 2018))
+  tab.click("Holding steady")
+  finish_show(tab)
+  expect tab.texts(css(".worn h3")) == ["Cropped dates", "Running total", "Stretched axis"]
+  expect tab.texts(css(".date")) == ["2018", "2019", "2020"]
+  expect readings(tab) == ["90.1%", "4.1%", "86"] and darker_marks(tab) == [0, 2]
+  expect nose_growth(tab) == F64(nose.growth(860))
+
+  tab.click("Pull off Running total")
+  wait(3s)
+  expect readings(tab) == ["90.1%", "5.8%", "84.3"]
+  tab.click("Pull off Cropped dates")
+  wait(3s)
+  expect readings(tab) == ["90.1%", "7.5%", "82.6"] and darker_marks(tab) == [2, 4]
+  tab.click("Pull off Stretched axis")
+  wait(3s)
+  expect readings(tab) == ["90.1%", "90.1%", "0"] and darker_marks(tab) == [0, 6]
+  expect nose_growth(tab) == 0.0
+  tab.click("Put back Stretched axis")
+  expect readings(tab) == ["90.1%", "7.5%", "82.6"] and darker_marks(tab) == [2, 4]
+}
+
+test "a hump between equal ends is measured by its variation, until another claim is picked" {
+  tab = open_with(yearly([100, 200, 100]))
+  tab.click("Holding steady")
+  finish_show(tab)
+  expect tab.texts(css(".worn h3")) == ["Stretched axis"]
+  expect readings(tab) == ["50%", "4.5%", "45.5"] and darker_marks(tab) == [0, 1]
+  expect tab.texts(css(".stage dt")) == ["Real variation", "Apparent variation", "Nose"]
+  expect tab.is_visible("largest figure to smallest, as entered")
+  expect tab.is_visible("largest to smallest bar, by height")
+  expect tab.has_text(css(".method"), "between the two variations")
+
+  tab.click("Watch Inflated symbols")
+  finish_show(tab)
+  expect readings(tab) == ["50%", "75%", "25"]
+  expect tab.is_visible("largest to smallest balloon, by area")
+
+  tab.click("Soaring")
+  finish_show(tab)
+  expect readings(tab) == ["0%", "+3,500%", "3,500"] and darker_marks(tab) == [0, 2]
+  expect tab.texts(css(".stage dt")) == ["Real change", "Apparent change", "Nose"]
+  expect tab.is_visible("first figure to last, as entered")
+  expect tab.is_visible("first to last balloon, by area")
+  expect tab.has_text(css(".method"), "between the two changes")
+}
+
+test "figures on both sides of zero vary by more than 100%" {
+  tab = open_with(yearly([50, -50, 50]))
+  tab.click("Holding steady")
+  finish_show(tab)
+  expect tab.texts(css(".worn h3")) == ["Running total", "Stretched axis"]
+  expect readings(tab) == ["200%", "9.1%", "190.9"]
+  tab.click("Pull off Stretched axis")
+  expect readings(tab) == ["200%", "100%", "100"]
 }
 
 test "the largest possible totals are drawn and measured in a browser too" {
