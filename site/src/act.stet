@@ -1,6 +1,6 @@
 // One performance: the tricks that the puppet means to play, and those that are on the chart now.
 import ./chart { Chart, is_honest }
-import ./measure
+import ./measure { Tenths }
 import ./rehearsal { Pitch, Rehearsal, is_no_weaker, rehearse }
 import ./series { Series }
 import ./tricks { Trick, are_same }
@@ -88,6 +88,20 @@ pub fn Act.chart(self) -> Chart {
   }
 
   chart.plot(@series, @rehearsal?.crop else chart.uncropped(@series), @worn)
+}
+
+// What his nose shows.
+pub fn Act.gap(self) -> Tenths {
+  // Whichever claim he's selling, it's zero just when his chart makes neither a better case for that
+  // claim than the honest chart does, nor a worse one.
+  claim if @rehearsal is some(found) {
+    seen = measure.impression(@chart())
+    honest = measure.impression(chart.original(@series))
+    (result == 0)
+      == (is_no_weaker(found.pitch, honest, seen) and is_no_weaker(found.pitch, seen, honest))
+  }
+
+  measure.gap(@chart(), @series)
 }
 
 // Goes back to the honest chart, with the strongest tricks for this claim waiting to be played.

@@ -1,7 +1,6 @@
 // The state of the show, and what the audience can do to it.
 import tab
 import ./act { Act }
-import ./measure
 import ./rehearsal { Pitch }
 import ./samples
 import ./series { Series }
@@ -17,7 +16,7 @@ pub var current = first_act()
 pub var is_paused = false
 
 pub live chart = @current.chart()
-pub live gap = measure.gap(@chart, @current.series)
+pub live gap = @current.gap()
 
 // A hidden tab draws nothing, so tricks that were played there would all land in one morph.
 task perform {

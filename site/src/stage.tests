@@ -40,6 +40,8 @@ test "the drawing, the readings, the nose and the notebook agree on any combinat
   tab = open_with(small_series(numbers))
   tab.click(pitch.label)
   scores = cells(tab, "notebook", 2)
+  honest_row = cells(tab, "notebook", 1).find_where(tricks => tricks.starts_with("No tricks"))
+    else panic("he tries the honest chart")
   for row in [0, choice % scores.size] {
     if row > 0 {
       tab.click(css(".notebook tbody tr:nth-child({row + 1}) button"))
@@ -47,7 +49,7 @@ test "the drawing, the readings, the nose and the notebook agree on any combinat
 
     finish_show(tab)
     expect_stage_to_agree_with_readings(tab)
-    expect pitch == :steady or readings(tab)[1] == scores[row]
+    expect readings(tab)[..2] == [scores[honest_row], scores[row]]
 
     worn = tab.texts(css(".worn h3")).join(" + ")
     expect cells(tab, "notebook", 1)[row].replace(" His pick", "")
