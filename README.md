@@ -18,15 +18,23 @@ tried, any of which you can watch. **Copy link** gives students the same figures
     stet test --thorough --scripts    # runs the tests, some of them in Chromium
     stet release                      # writes the site to site/dist
 
+## What's measured
+
+- **The nose** is the distance between the two readings beside it, whichever is larger. The real one
+  is of all the entered figures. The apparent one is of the marks now on his chart, by height for
+  bars and by area for balloons. Both are rounded to a tenth of a percent.
+- **For soaring, collapsing or no claim, they're changes:** from the first to the last, as a
+  percentage of the first. So the first figure can't be 0.
+- **For holding steady, they're variations:** the largest less the smallest, as a percentage of
+  whichever is further from zero. They have no sign. The code calls this a spread.
+- **The darker marks** are the first and the last. For holding steady, while any trick is on, they're
+  the largest and the smallest, and the earliest of each on a tie. So if all are equal, only the first
+  is darker.
+
 ## Open questions
 
 The brief leaves these open. This is what the page does today.
 
-- **What is "the change"?** It's from the first figure to the last, as a percentage of the first. The
-  apparent change compares the first and last marks on his chart, by height for bars and by area for
-  balloons. So the first figure can't be 0, and the nose misses a lie about the middle of a
-  series: he sells 100, 200, 100 as holding steady with a nose of 0. For that claim, it could measure
-  the variation that he hides instead.
 - **What is "strongest"?** It's the biggest apparent rise, the biggest apparent fall, or for holding
   steady, the least variation between the largest mark and the smallest. All are rounded to a tenth
   of a percent, and a tie goes to fewer tricks.
@@ -63,9 +71,9 @@ Each rule has what's proved, for any figures that can be entered, and then where
 
 **Removing every trick restores the original chart exactly** (chart, act).
 - Proved: with no tricks on, the chart is the original, axis and all. It has a plain bar for every
-  record, as tall as its value. Pulling a trick off removes just that one, even while others are on,
-  and putting it back gives the chart that was there before. The order of the tricks makes no
-  difference.
+  record, as tall as its value, and the marks chosen to be darker are the first and the last. Pulling
+  a trick off removes just that one, even while others are on, and putting it back gives the chart
+  that was there before. The order of the tricks makes no difference.
 - Only tested: that each cord and each Put back button works its own trick, and that the drawing
   morphs all the way back.
 
@@ -86,18 +94,20 @@ Each rule has what's proved, for any figures that can be entered, and then where
   once each. No other trick drops a record, changes its number or pushes it off the axis.
 - Only tested: that the tags and the table print those lists.
 
-**His nose grows with the gap** (measure, nose).
-- Proved: the real change, the apparent change and the variation are each right to the nearest tenth
-  of a percent. The gap is the distance between the two changes. It's zero for an honest chart, and
-  can be zero only if the exact changes are within a tenth of a point. A wider gap never gives a
-  shorter nose, and the nose has grown exactly when there's a gap. From 1 point to 10,000, twice the
-  gap gives a longer one.
-- Only tested: that the SVG has the sizes that are measured. The tests work out heights and areas
-  from its paths, for generated figures and tricks, and compare them with the apparent change. Which
-  way an exact half is rounded is only tested too.
+**His nose grows with the gap** (measure, act, nose).
+- Proved: the real and apparent changes and variations are each right to the nearest tenth of a
+  percent. The gap is the distance between the two variations for holding steady, and otherwise
+  between the two changes. It's zero with no tricks on, and can be zero only if the exact readings are
+  within a tenth of a point. For every claim, it's zero just when he'd score his chart the same as the
+  honest one. A wider gap never gives a shorter nose, and the nose has grown exactly when there's a
+  gap. From 1 point to 10,000, twice the gap gives a longer one. The darker marks are chosen as above.
+- Only tested: that the stage prints those readings and darkens those marks, and that the SVG has the
+  sizes that are measured. The tests work out heights and areas from its paths, for generated figures
+  and tricks, and compare them with the apparent reading. Which way an exact half is rounded is only
+  tested too.
 
 **Extreme figures don't overflow.** It's proved that rehearsing, and working out the chart, the gap
-and the nose, never panic. The page checks at run time that what it passes to the last two is in
+and the nose, never panic. The page checks at run time that the gap that it passes to the nose is in
 range. Laying out and drawing such figures is only tested.
 
 **The tricks on the axis do something** (axis). It's proved that a shortened axis starts above zero if

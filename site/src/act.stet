@@ -1,6 +1,6 @@
 // One performance: the tricks that the puppet means to play, and those that are on the chart now.
 import ./chart { Chart, is_honest }
-import ./measure { Tenths }
+import ./measure { Gauge, Tenths }
 import ./rehearsal { Pitch, Rehearsal, is_no_weaker, rehearse }
 import ./series { Series }
 import ./tricks { Trick, are_same }
@@ -40,12 +40,10 @@ pub fn Act.chart(self) -> Chart {
   claim never panics
   claim measure.is_measurable(result)
 
-  // With every trick off, it's exactly the original, and the nose has nothing to measure.
+  // With every trick off, it's exactly the original.
   claim if @worn.is_empty() {
     result == chart.original(@series) and is_honest(result, @series)
   }
-
-  claim if @worn.is_empty() { measure.gap(result, @series) == 0 }
 
   // With all of a combination's tricks on, in whatever order, it's the very chart that he scored.
   claim if @rehearsal is some(found) {
@@ -90,10 +88,25 @@ pub fn Act.chart(self) -> Chart {
   chart.plot(@series, @rehearsal?.crop else chart.uncropped(@series), @worn)
 }
 
+pub fn Act.gauge(self) -> Gauge {
+  claim (result == :spread) == (@rehearsal is some(found) and found.pitch == :steady)
+
+  @rehearsal?.pitch.gauge else :change
+}
+
+// The two readings beside his nose.
+pub fn Act.real(self) -> Tenths { measure.real(@series, @gauge()) }
+
+pub fn Act.apparent(self) -> Tenths { measure.impression(@chart()).apparent(@gauge()) }
+
 // What his nose shows.
 pub fn Act.gap(self) -> Tenths {
-  // Whichever claim he's selling, it's zero just when his chart makes neither a better case for that
-  // claim than the honest chart does, nor a worse one.
+  claim never panics
+  claim result == max(@apparent(), @real()) - min(@apparent(), @real())
+  claim if @worn.is_empty() { result == 0 }
+
+  // Whichever claim he's selling, it's zero just when his chart makes neither a better case for
+  // that claim than the honest chart does, nor a worse one.
   claim if @rehearsal is some(found) {
     seen = measure.impression(@chart())
     honest = measure.impression(chart.original(@series))
@@ -101,7 +114,22 @@ pub fn Act.gap(self) -> Tenths {
       == (is_no_weaker(found.pitch, honest, seen) and is_no_weaker(found.pitch, seen, honest))
   }
 
-  measure.gap(@chart(), @series)
+  proof measure.an_honest_chart_gives_the_real_readings(chart.original(@series), @series)
+  measure.gap(@chart(), @series, @gauge())
+}
+
+// The marks that are drawn darker, as indexes into the chart's marks.
+pub fn Act.darker_marks(self) -> (Int, Int) {
+  claim never panics
+
+  // With every trick off, they're those of the original chart, whatever the claim.
+  claim if @worn.is_empty() { result == (0, @series.records.size - 1) }
+  claim if @gauge() == :change { result == (0, @chart().marks.size - 1) }
+  claim if @gauge() == :spread and not @worn.is_empty() {
+    measure.are_earliest_extremes(@chart(), result.0, result.1)
+  }
+
+  measure.compared_marks(@chart(), if @worn.is_empty() { :change } else { @gauge() })
 }
 
 // Goes back to the honest chart, with the strongest tricks for this claim waiting to be played.

@@ -46,7 +46,7 @@ test "whatever happens, pulling off every trick restores the chart" (
       :put_back(trick) => act.put_back(trick)
     }
 
-    expect measure.gap(act.chart(), entered) >= 0
+    expect act.gap() >= 0
   }
 
   for trick in Trick.all { act.pull_off(trick) }

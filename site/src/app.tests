@@ -108,7 +108,7 @@ test "picking another claim in the middle of a paused trick starts over from the
   // The flattest four years are 455, 472, 458 and 441, and the axis starts at −5,000.
   wait(10s)
   expect tab.texts(css(".value")) == ["455", "472", "458", "441"]
-  expect readings(tab) == ["+25%", "−0.3%", "25.3"]
+  expect readings(tab) == ["20%", "0.6%", "19.4"]
 }
 
 test "the page fits a phone" {

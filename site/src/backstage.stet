@@ -1,7 +1,6 @@
 // Two tables that let a class check the puppet: what became of each record, and what else he tried.
 import fields
 import extra/data_table
-import ./measure { Tenths, change_text, tenths_text }
 import ./rehearsal { Attempt, Pitch, Rehearsal }
 import ./series { amount_text, max_records }
 import ./show
@@ -43,7 +42,10 @@ view Method() {
   <section class="method">
     <h2>"How the nose is measured"</h2>
     <p>
-      "The real change compares your last figure with your first. The apparent change compares the last mark on his chart with the first, by height for bars and by area for balloons. Those are the two darker marks. His nose shows the difference between the two changes."
+      match show.current.gauge() {
+        :change => "The real change compares your last figure with your first. The apparent change compares the last mark on his chart with the first, by height for bars and by area for balloons. Those are the two darker marks. His nose shows the difference between the two changes."
+        :spread => "The real variation is your largest figure less your smallest, as a percentage of whichever is further from zero. The apparent variation compares the largest mark on his chart with the smallest in the same way, by height for bars and by area for balloons. While any trick is on, those are the darker marks. His nose shows the difference between the two variations."
+      }
     </p>
     <p>
       "Did you spot the trick in his ruler? Its numbers crowd together toward the far end, or his nose would be out of the door."
@@ -86,11 +88,7 @@ fn attempt_row(rank: Int, attempt: Attempt, pitch: Pitch) -> AttemptRow {
   AttemptRow {
     rank,
     tricks: if titles.is_empty() { "No tricks" } else { titles.join(" + ") },
-    score: if pitch == :steady {
-      "{tenths_text(attempt.seen.spread)}%"
-    } else {
-      change_text(attempt.seen.change)
-    },
+    score: pitch.gauge.reading_text(attempt.seen.apparent(pitch.gauge)),
   }
 }
 

@@ -57,9 +57,24 @@ pub fn shows_change(first: Ink, last: Ink, percent: F64) -> Bool {
   (last.size - first.size - change * first.size.abs()).abs() <= slack
 }
 
+// Whether the variation between these two marks could be this percentage, to the nearest tenth.
+pub fn shows_variation(largest: Ink, smallest: Ink, percent: F64) -> Bool {
+  variation = percent / 100.0
+  furthest = max(largest.size.abs(), smallest.size.abs())
+  error = max(largest.error, smallest.error)
+  slack = error * (2.0 + variation) + 0.0005 * (furthest + error)
+  (largest.size - smallest.size - variation * furthest).abs() <= slack
+}
+
+pub fn Ink.could_equal(self, other: Ink) -> Bool {
+  (@size - other.size).abs() <= @error + other.error
+}
+
 const bar =
   "M 30,90 C 30,90 30,70 30,60 30,50 30,40 30,40 L 10,40 C 10,40 10,50 10,60 10,70 10,90 10,90 Z"
 
 expect ink_of(bar, false).size == 50.0 and ink_of(bar, true).size == 1000.0
 expect shows_change(ink_of(bar, false), Ink { size: 75.0, error: 0.01 }, 50.0)
 expect not shows_change(ink_of(bar, false), Ink { size: 75.0, error: 0.01 }, 50.2)
+expect shows_variation(ink_of(bar, false), Ink { size: -100.0, error: 0.01 }, 150.0)
+expect not shows_variation(ink_of(bar, false), Ink { size: -100.0, error: 0.01 }, 150.2)

@@ -12,11 +12,28 @@ pub type MarkSize = i128 where -biggest <= it <= biggest
 pub type Tenths = i128 where -4000 * biggest <= it <= 4000 * biggest
 
 // What a reader takes from a chart at a glance. `change` is from the first mark to the last, and
-// `spread` is how far the smallest mark is from the largest.
+// `spread` is how far the smallest mark is from the largest, which the page calls variation.
 pub data Impression { change: Tenths, spread: Tenths }
 
+// Which of those two the nose goes by.
+pub type Gauge = change | spread
+
+pub fn real(series: Series, gauge: Gauge) -> Tenths {
+  match gauge {
+    :change => real_change(series)
+    :spread => real_spread(series)
+  }
+}
+
+pub fn Impression.apparent(self, gauge: Gauge) -> Tenths {
+  match gauge {
+    :change => @change
+    :spread => @spread
+  }
+}
+
 // The change from the first entered figure to the last.
-pub fn real_change(series: Series) -> Tenths {
+fn real_change(series: Series) -> Tenths {
   claim never panics
   claim is_change(
     result,
@@ -27,6 +44,21 @@ pub fn real_change(series: Series) -> Tenths {
   first = series.records[0].value.units
   last = series.records[series.records.size - 1].value.units
   percentage(last - first, i128(first).abs())
+}
+
+// The spread of all the entered figures.
+fn real_spread(series: Series) -> Tenths {
+  claim never panics
+  claim is_spread(result, true_sizes(series))
+
+  impression_of_sizes(true_sizes(series)).spread
+}
+
+fn true_sizes(series: Series) -> List<MarkSize> {
+  claim result.size == series.records.size
+  claim every i, size in result { size == series.records[i].value.units }
+
+  series.records.map(record => MarkSize(record.value.units))
 }
 
 // How big each mark looks. A bar is judged by its height, and a symbol by its area.
@@ -56,8 +88,9 @@ pub spec fn size_of(chart: Chart, index: Int) -> Int {
 }
 
 pub fn impression(chart: Chart) -> Impression {
-  claim chart.marks.size > 0
-    and is_change(result.change, size_of(chart, 0), size_of(chart, chart.marks.size - 1))
+  require is_measurable(chart)
+  claim never panics
+  claim is_change(result.change, size_of(chart, 0), size_of(chart, chart.marks.size - 1))
   claim is_spread(result.spread, sizes(chart))
 
   impression_of_sizes(sizes(chart))
@@ -66,12 +99,38 @@ pub fn impression(chart: Chart) -> Impression {
 pub fn impression_of_sizes(seen: [MarkSize]) -> Impression {
   require seen.size > 0 and seen[0] != 0
   claim is_change(result.change, seen[0], seen[seen.size - 1])
-  claim is_spread(result.spread, seen)
+  claim is_spread(result.spread, seen) and 0 <= result.spread <= 2000
 
   (some(least), some(most)) = (seen.min(), seen.max()) else panic("there's a first size")
   Impression {
     change: percentage(seen[seen.size - 1] - seen[0], seen[0].abs()),
     spread: percentage(most - least, max(least.abs(), most.abs())),
+  }
+}
+
+// The two marks that a gauge compares, as indexes into the chart's marks.
+pub fn compared_marks(chart: Chart, gauge: Gauge) -> (Int, Int) {
+  require is_measurable(chart)
+  claim never panics
+  claim if gauge == :change { result == (0, chart.marks.size - 1) }
+  claim if gauge == :spread { are_earliest_extremes(chart, result.0, result.1) }
+
+  if gauge == :change { return (0, chart.marks.size - 1) }
+  seen = sizes(chart)
+  var largest = 0, smallest = 0
+  for i, size in seen {
+    if size > seen[largest] { largest = i }
+    if size < seen[smallest] { smallest = i }
+  }
+
+  (largest, smallest)
+}
+
+pub spec fn are_earliest_extremes(chart: Chart, largest: Int, smallest: Int) -> Bool {
+  count = chart.marks.size
+  0 <= largest < count and 0 <= smallest < count and every i in 0..count {
+    (least, size, most) = (size_of(chart, smallest), size_of(chart, i), size_of(chart, largest))
+    least <= size <= most and (size < most or largest <= i) and (least < size or smallest <= i)
   }
 }
 
@@ -82,35 +141,58 @@ pub fn is_measurable(chart: Chart) -> Bool {
     and chart.marks.all(mark => (i128(mark.plotted.units) - chart.axis.base).abs() <= tallest)
 }
 
-// The distance between the apparent change and the real one, which is what the nose measures.
-pub fn gap(chart: Chart, series: Series) -> Tenths {
+// The distance between the apparent reading and the real one, which is what the nose measures.
+pub fn gap(chart: Chart, series: Series, gauge: Gauge) -> Tenths {
   require is_measurable(chart)
   claim never panics
 
-  spec apparent = impression(chart).change
-  spec real = real_change(series)
-  claim result == max(apparent, real) - min(apparent, real)
+  spec seen = if gauge == :spread { impression(chart).spread } else { impression(chart).change }
+  spec entered = if gauge == :spread { real_spread(series) } else { real_change(series) }
+  claim result == max(seen, entered) - min(seen, entered)
   claim if is_honest(chart, series) { result == 0 }
 
-  (impression(chart).change - real_change(series)).abs()
+  (impression(chart).apparent(gauge) - real(series, gauge)).abs()
+}
+
+pub proof fn an_honest_chart_gives_the_real_readings(chart: Chart, series: Series) {
+  require is_honest(chart, series)
+  claim if impression(chart) returns seen {
+    seen.change == real_change(series) and seen.spread == real_spread(series)
+  }
 }
 
 // The gap is zero only if the two changes, before any rounding, are within a tenth of a point. Both
 // sides of that are multiplied by the first figure and the first size, so that nothing is divided.
-pub proof fn no_lie_gets_past_the_nose(chart: Chart, series: Series) {
+pub proof fn no_false_change_gets_past_the_nose(chart: Chart, series: Series) {
   require is_measurable(chart)
 
   spec first = series.records[0].value.units
   spec rise = series.records[series.records.size - 1].value.units - first
   spec first_seen = size_of(chart, 0)
   spec rise_seen = size_of(chart, chart.marks.size - 1) - first_seen
-  claim if gap(chart, series) returns 0 {
+  claim if gap(chart, series, :change) returns 0 {
     1000 * (rise_seen * first.abs() - rise * first_seen.abs()).abs()
       <= first.abs() * first_seen.abs()
   }
 
-  if gap(chart, series) returns 0 {
+  if gap(chart, series, :change) returns 0 {
     round_alike(real_change(series), rise, first.abs(), rise_seen, first_seen.abs())
+  }
+}
+
+// The same goes for the two spreads.
+pub proof fn no_false_spread_gets_past_the_nose(chart: Chart, series: Series) {
+  require is_measurable(chart)
+
+  spec entered = exact_spread(true_sizes(series))
+  spec seen = exact_spread(sizes(chart))
+  claim if gap(chart, series, :spread) returns 0 {
+    1000 * (seen.part * entered.whole - entered.part * seen.whole).abs()
+      <= entered.whole * seen.whole
+  }
+
+  if gap(chart, series, :spread) returns 0 {
+    round_alike(real_spread(series), entered.part, entered.whole, seen.part, seen.whole)
   }
 }
 
@@ -130,8 +212,16 @@ pub spec fn is_change(change: Int, first: Int, last: Int) -> Bool {
 }
 
 pub spec fn is_spread(spread: Int, seen: [MarkSize]) -> Bool {
-  (some(least), some(most)) = (seen.min(), seen.max()) else return false
-  is_percentage(spread, most - least, max(most, -least))
+  exact = exact_spread(seen)
+  is_percentage(spread, exact.part, exact.whole)
+}
+
+spec data Fraction { part: Int, whole: Int }
+
+// The largest less the smallest, out of whichever is further from zero.
+spec fn exact_spread(seen: [MarkSize]) -> Fraction {
+  (some(least), some(most)) = (seen.min(), seen.max()) else return Fraction { part: 0, whole: 0 }
+  Fraction { part: most - least, whole: max(most, -least) }
 }
 
 // Whether `tenths` is within half a tenth of the exact percentage.
@@ -155,7 +245,14 @@ pub fn tenths_text(tenths: Tenths) -> Text {
   if tenths % 10 == 0 { whole } else { "{whole}.{tenths.abs() % 10}" }
 }
 
-pub fn change_text(change: Tenths) -> Text {
+pub fn Gauge.reading_text(self, reading: Tenths) -> Text {
+  match self {
+    :change => change_text(reading)
+    :spread => "{tenths_text(reading)}%"
+  }
+}
+
+fn change_text(change: Tenths) -> Text {
   sign = if change > 0 { "+" } else if change < 0 { "−" } else { "" }
   "{sign}{tenths_text(change)}%"
 }

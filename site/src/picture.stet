@@ -4,12 +4,12 @@ import ./drawing { Area }
 import ./frame { Frame, Shape }
 import ./series { Series, amount_text }
 
-pub view Picture(chart: Chart, shown: Frame, width: F64, height: F64) {
+pub view Picture(chart: Chart, darker: (Int, Int), shown: Frame, width: F64, height: F64) {
   area = drawing.plot_area(width, height, shown)
 
   <svg viewBox="0 0 {width} {height}" role="img" aria-label={description(chart)}>
     <Gridlines chart={chart} shown={shown} area={area}/>
-    <g class="marks"><Marks chart={chart} shown={shown} area={area}/></g>
+    <g class="marks"><Marks chart={chart} darker={darker} shown={shown} area={area}/></g>
     <line
       class="baseline"
       x1={area.x(0.0)}
@@ -54,15 +54,18 @@ view Gridlines(chart: Chart, shown: Frame, area: Area) {
   }
 }
 
-// The first and last marks are darker, since the change is measured between them.
-view Marks(chart: Chart, shown: Frame, area: Area) {
+// `darker` counts from the chart's first mark, and the shapes from the series' first record.
+view Marks(chart: Chart, darker: (Int, Int), shown: Frame, area: Area) {
   // The more balloons overlap, the fainter they're drawn, so that they don't merge into one blob.
   faintness = frame.mix(1.0, min(10.0 / F64(chart.marks.size), 1.0), shown.roundness)
 
   for position, shape in shown.shapes key position {
     if shape.presence == 0.0 { continue }
-    is_end = position == chart.start or position == chart.start + chart.marks.size - 1
-    <g class.measured={is_end} opacity={shape.presence * (if is_end { 1.0 } else { faintness })}>
+    is_darker = position == chart.start + darker.0 or position == chart.start + darker.1
+    <g
+      class.measured={is_darker}
+      opacity={shape.presence * (if is_darker { 1.0 } else { faintness })}
+    >
       <path class="mark" d={area.outline(shape, shown)}/>
       if shown.roundness > 0.0 {
         for i, share in [0.68, 0.26] key i {

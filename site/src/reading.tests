@@ -30,7 +30,7 @@ pub fn copied_address(tab: BrowserTab) -> Text {
   "/#{fragment}"
 }
 
-// The real change, the apparent change and the gap between them.
+// The real reading, the apparent one and the gap between them.
 pub fn readings(tab: BrowserTab) -> List<Text> { tab.texts(css(".reading")) }
 
 // How far past the ruler's zero the nose reaches.

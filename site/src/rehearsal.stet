@@ -1,15 +1,15 @@
 // Before he performs, the puppet tries combinations of tricks, and picks the strongest.
 import json { Json }
 import ./chart { Crop }
-import ./measure { Impression, Tenths }
+import ./measure { Gauge, Impression, Tenths }
 import ./series { Series }
 import ./tricks { Trick }
 
-// The claim that he has been asked to sell.
-pub table Pitch | label: Str {
-  soaring       | "Soaring"
-  collapsing    | "Collapsing"
-  steady        | "Holding steady"
+// The claim that he has been asked to sell, and what it's a claim about.
+pub table Pitch | label: Str       | gauge: Gauge {
+  soaring       | "Soaring"        | :change
+  collapsing    | "Collapsing"     | :change
+  steady        | "Holding steady" | :spread
 }
 
 pub Pitch is Json

@@ -17,6 +17,7 @@ pub var is_paused = false
 
 pub live chart = @current.chart()
 pub live gap = @current.gap()
+pub live darker_marks = @current.darker_marks()
 
 // A hidden tab draws nothing, so tricks that were played there would all land in one morph.
 task perform {

@@ -1,7 +1,7 @@
 import json
 import test_tabs { BrowserTab, css, open_tab, wait }
 import ./helpers { SmallFigures, small_series }
-import ./reading { cells, open_with, outlines, readings }
+import ./reading { cells, darker_marks, open_with, outlines, readings }
 
 with test_tabs
 
@@ -71,6 +71,7 @@ test "whatever a class does, the figures stay as entered and all that's hidden i
   for title in tab.texts(css(".worn h3")) { tab.click("Pull off {title}") }
   wait(3s)
   expect outlines(tab) == drawn and readings(tab)[2] == "0"
+  expect darker_marks(tab) == [0, entered.size - 1]
 }
 
 // The tab is hidden and shown by turns, for this many half seconds each.

@@ -32,8 +32,9 @@ figcaption { padding-inline: 0.5rem; overflow-wrap: anywhere; }
 h2 { margin: 0; font-family: var(--font-heading); font-size: clamp(1.1rem, 2.8cqw, 2rem); font-weight: 700; line-height: 1.2; color: var(--mark, var(--ink)); }
 .small-print { margin: 0; font-size: 0.85rem; color: var(--faded-ink); }
 
-dl { display: grid; grid-template-columns: repeat(3, minmax(0, 1fr)); gap: 0.5rem; margin: 0; padding: 0.7rem; border-top: 3px solid #a87b2d; background: linear-gradient(#3b2416, #26160e); text-align: center; }
-dl div { display: block; }
+dl { display: grid; grid-template-columns: repeat(3, minmax(0, 1fr)); gap: 0 0.5rem; margin: 0; padding: 0.7rem; border-top: 3px solid #a87b2d; background: linear-gradient(#3b2416, #26160e); text-align: center; }
+/* The readings stay level even if one of their names wraps. */
+dl div { display: grid; grid-template: subgrid / minmax(0, 1fr); grid-row: span 3; gap: 0; }
 dt { color: var(--paper); font-size: 0.75rem; font-weight: 600; letter-spacing: 0.08em; text-transform: uppercase; }
 dd { margin: 0; color: #cdb9a2; font-size: 0.8rem; }
 .reading { color: #7fd9dd; font-size: clamp(1.05rem, 3.4cqw, 2.4rem); font-weight: 700; line-height: 1.25; font-variant-numeric: tabular-nums; overflow-wrap: anywhere; }

@@ -1,5 +1,5 @@
 // The theater: the puppet, the chart that he's selling, and the measurements along its front edge.
-import ./measure { change_text, tenths_text }
+import ./measure { tenths_text }
 import ./motion
 import ./picture { Picture, Thumbnail }
 import ./puppet { Mood, Puppet }
@@ -54,23 +54,35 @@ view Poster() {
       <h2>{script.headline(show.current)}</h2>
       <p class="small-print">{script.small_print(show.current)}</p>
     </figcaption>
-    <Picture chart={show.chart} shown={motion.shown} width={width} height={height}/>
+    <Picture
+      chart={show.chart}
+      darker={show.darker_marks}
+      shown={motion.shown}
+      width={width}
+      height={height}
+    />
   </figure>
 }
 
 view Measurements() {
+  gauge = show.current.gauge()
+  (quantity, from, to) = match gauge {
+    :change => ("change", "first", "last")
+    :spread => ("variation", "largest", "smallest")
+  }
+
   judged_by = if show.chart.is_inflated { "balloon, by area" } else { "bar, by height" }
 
   <dl>
     <div class="real">
-      <dt>"Real change"</dt>
-      <dd class="reading">{change_text(measure.real_change(show.current.series))}</dd>
-      <dd>"first figure to last, as entered"</dd>
+      <dt>"Real {quantity}"</dt>
+      <dd class="reading">{gauge.reading_text(show.current.real())}</dd>
+      <dd>"{from} figure to {to}, as entered"</dd>
     </div>
     <div class="apparent">
-      <dt>"Apparent change"</dt>
-      <dd class="reading">{change_text(measure.impression(show.chart).change)}</dd>
-      <dd>"first to last {judged_by}"</dd>
+      <dt>"Apparent {quantity}"</dt>
+      <dd class="reading">{gauge.reading_text(show.current.apparent())}</dd>
+      <dd>"{from} to {to} {judged_by}"</dd>
     </div>
     <div class="gap">
       <dt>"Nose"</dt>

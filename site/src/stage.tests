@@ -1,6 +1,6 @@
 import test_tabs { BrowserTab, css, open_tab, wait }
 import ./helpers { SmallFigures, small_series, yearly }
-import ./ink { ink_of, shows_change }
+import ./ink { ink_of, shows_change, shows_variation }
 import ./nose
 import ./reading { cells, darker_marks, nose_growth, open_with, outlines, readings }
 import ./rehearsal { Pitch }
@@ -21,9 +21,25 @@ fn finish_show(tab: BrowserTab) {
 fn expect_stage_to_agree_with_readings(tab: BrowserTab) {
   [real, apparent, gap] =
     readings(tab).map(text => number(text)) else panic("there are three readings")
-  is_by_area = tab.is_visible("first to last balloon, by area")
+  is_by_area = tab.has_text(css(".apparent"), "balloon, by area")
   inks = outlines(tab).map(path => ink_of(path, is_by_area))
-  expect shows_change(inks[0], inks[inks.size - 1], apparent)
+  by_size = inks.sorted_by(mark => mark.size)
+  (smallest, largest) = (by_size[0], by_size[inks.size - 1])
+  is_variation = tab.is_visible("Apparent variation")
+  if is_variation {
+    expect shows_variation(largest, smallest, apparent)
+  } else {
+    expect shows_change(inks[0], inks[inks.size - 1], apparent)
+  }
+
+  darker = darker_marks(tab)
+  if is_variation and tab.count(css(".worn")) > 0 {
+    expect darker.size <= 2
+    for extreme in [smallest, largest] { expect darker.any(i => inks[i].could_equal(extreme)) }
+  } else {
+    expect darker == [0, inks.size - 1]
+  }
+
   expect ((apparent - real).abs() - gap).abs() <= 1e-9 * max(gap, 1.0)
 
   // The nose has stopped growing long before a billion points.
@@ -128,6 +144,14 @@ test "the largest possible totals are drawn and measured in a browser too" {
 
   // The last balloon is 120 times as tall as the first, and has 14,400 times its area.
   expect readings(tab) == ["0%", "+1,439,900%", "1,439,900"]
+  tab.click("Watch Running total + Stretched axis + Inflated symbols")
+  finish_show(tab)
+  expect_stage_to_agree_with_readings(tab)
+
+  tab.click("Holding steady")
+  tab.click("Watch Running total")
+  finish_show(tab)
+  expect readings(tab) == ["0%", "99.2%", "99.2"]
   tab.click("Watch Running total + Stretched axis + Inflated symbols")
   finish_show(tab)
   expect_stage_to_agree_with_readings(tab)
