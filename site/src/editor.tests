@@ -123,6 +123,18 @@ test "a CSV file fills in the records" {
   expect tab.is_visible("2 records. “Month, Cones” is skipped as a heading.")
 }
 
+test "a heading with digits in it is skipped with a notice, from a file or a paste" {
+  tab = open_tab("/")
+  tab.click("Enter your own")
+  open_file(tab, "Year,CO2\n2020,414.2\n2021,416.4")
+  expect tab.is_visible("2 records. “Year, CO2” is skipped as a heading.")
+  tab.type("Records", "")
+  tab.paste("Records", "Year\tDeaths per 100,000\n2020\t414.2\n2021\t416.4")
+  expect tab.is_visible("2 records. “Year, Deaths per 100,000” is skipped as a heading.")
+  tab.click("Draw the chart")
+  expect tab.texts(css(".value")) == ["414.2", "416.4"]
+}
+
 test "saved figures can be chosen beside the samples, forgotten, and brought back" {
   tab = open_tab("/")
   fill_in(tab, "Cones", "May, 4\nJune, 6")

@@ -49,6 +49,29 @@ test "a first record with a missing figure isn't mistaken for headings" {
   expect outcome("2001, n/a\n2002, 5\n2003, 6").starts_with("Line 1 needs a plain number")
 }
 
+test "a heading's second cell may have digits, if it begins with a letter" {
+  expect outcome("Year,CO2\n2020,414.2\n2021,416.4") == "2020=414.2 2021=416.4"
+  name = each("Deaths per 100,000", "GDP (2015 US$)")
+  expect outcome("Year\t{name}\n2020\t414.2\n2021\t416.4") == "2020=414.2 2021=416.4"
+}
+
+expect outcome("Month, 2026\nJan, 5\nFeb, 6") == "Month=2026 Jan=5 Feb=6"
+
+const not_a_number = "needs a plain number such as 1200.5, with up to three decimals."
+const heading_advice = "If it's a heading, delete it."
+
+test "a first line that's neither a heading nor a record gets advice for both" {
+  line = each("2019, n/a", "May, 12O", "Year,2015 prices")
+  expect outcome("{line}\n2020, 5\n2021, 6") == "Line 1 {not_a_number} {heading_advice}"
+  expect outcome("\n{line}\n2020, 5\n2021, 6") == "Line 2 {not_a_number} {heading_advice}"
+}
+
+test "no other line, and no other mistake, gets advice about a heading" {
+  first = each("2020, 5", "Date,Figure")
+  expect outcome("{first}\nYear,CO2\n2021, 6") == "Line 2 {not_a_number}"
+  expect outcome("a, 100000000001\nb, 1") == "Line 1 is beyond 100 billion. Use a bigger unit."
+}
+
 test "what's written reads back the same" (first: Figure, middle: List<Figure>, last: Figure) {
   var entered = series_from(first, middle, last)
   entered.records[0].label =
