@@ -191,4 +191,44 @@ test "however figures are written, they're read as they were meant or else refus
   }
 }
 
+// The pieces of a first line's cells. Some sit at the ends of the alphabet, or just beyond them.
+table Scrap | text: Str     | starts_with_letter: Bool | has_digit: Bool {
+  capital_a | "A"           | true                     | false
+  capital_z | "Z"           | true                     | false
+  small_a   | "a"           | true                     | false
+  small_z   | "z"           | true                     | false
+  formula   | "CO2"         | true                     | true
+  rate      | "per 100,000" | true                     | true
+  number    | "19"          | false                    | true
+  basis     | "(2015 US$)"  | false                    | true
+  accented  | "É"           | false                    | false
+  at_sign   | "@"           | false                    | false
+  bracket   | "["           | false                    | false
+  backtick  | "`"           | false                    | false
+  brace     | "\{"          | false                    | false
+}
+
+type Cell = List<Scrap> where 1 <= it.size <= 3
+
+test "a first line is skipped as a heading, read as a record, or refused with a way out" (
+  left: Cell,
+  right: Cell,
+) {
+  gap = each(",", ";", "\t")
+  cells: List<Text> = [left, right].map(cell => cell.map(scrap => scrap.text).join(""))
+  line = cells.map(cell => if cell.contains(gap) { "\"{cell}\"" } else { cell }).join(gap)
+  text = "{line}\n2020{gap}5\n2021{gap}6"
+
+  could_be_a_date = left.any(scrap => scrap.has_digit)
+  could_be_a_figure = right.any(scrap => scrap.has_digit) and not right[0].starts_with_letter
+  if not could_be_a_date and not could_be_a_figure {
+    expect outcome(text) == "2020=5 2021=6" and read("", "", text).headings == cells
+  } else if right.all(scrap => scrap == :number) {
+    expect outcome(text) == "{cells[0]}={cells[1]} 2020=5 2021=6"
+    expect read("", "", text).headings == []
+  } else {
+    expect outcome(text) == "Line 1 {not_a_number} {heading_advice}"
+  }
+}
+
 test "no text makes the reader panic" (text: Text) { expect outcome(text) != "" }
