@@ -47,8 +47,6 @@ The brief leaves these open. This is what the page does today.
   semicolons between the columns make the page doubt that. So pasted from a German spreadsheet,
   "1.200" is 1.2 and "1,250" is 1250, and a typed "2019 81,2" is a 2 dated "2019 81". The editor
   could ask which notation is meant.
-- **Is the first line a heading?** The page goes by whether it has a digit. So "Month, 2026" is drawn
-  as a record, "Year, CO2" is refused, and "May, n/a" is skipped, with a notice. The editor could ask.
 - **How safe do saved figures have to be?** They're only in the browser's local storage. A browser
   that's killed can lose the last minute's, and if the stored text is damaged, the page opens with
   none and doesn't say why. A copied link is the only backup.
@@ -106,6 +104,12 @@ Each rule has what's proved, for any figures that can be entered, and then where
   and tricks, and compare them with the apparent reading. Which way an exact half is rounded is only
   tested too.
 
+**No line of figures is skipped without a notice** (entry).
+- Proved: when figures are accepted, there's a record for every row but the one that's reported as the
+  heading. That can only be the first, and its first cell has none of the digits 0 to 9.
+- Only tested: splitting the text into rows, which other first lines count as headings, and that the
+  editor prints the notice.
+
 **Extreme figures don't overflow.** It's proved that rehearsing, and working out the chart, the gap
 and the nose, never panic. The page checks at run time that the gap that it passes to the nose is in
 range. Laying out and drawing such figures is only tested.
@@ -120,8 +124,12 @@ what he says.
 
 - A series has 2 to 120 records, which are evenly spaced in the order given. A figure may be
   negative, and has up to three decimals and a size of up to 100 billion. Anything else is refused,
-  and never rounded. A first line of two cells with no digits is skipped as a heading, and the page
-  says so.
+  and never rounded.
+- A first line of two cells is a heading if its first cell has no digit, and its second either has no
+  digit or begins with a letter from A to Z, in either case. It's skipped, and the page says so. Any
+  other first line is a record, and if that lacks a plain number, the page suggests deleting it. So
+  "Year, CO2" and "May, n/a" are skipped, "Year, 2015 prices" is refused, and "Month, 2026" is still a
+  record.
 - Two kinds of figure are refused as ambiguous, with advice: "1.200" between semicolons, and
   "Week 1,200". The second is read as 200 if there's a heading, or if a line such as "Week 2,95" shows
   that a bare comma ends the date.

@@ -12,15 +12,29 @@ pub data Reading { series: Series, headings: List<Text> }
 data Row { line: Int, written: Text, cells: List<Text> }
 
 pub fn read(title: Str, unit: Str, text: Str) -> Reading fails Problem {
+  // Every row becomes a record or is reported as the heading, and no date with a digit is skipped.
+  claim if succeeds and split_rows(text, separator_of(text)) returns given {
+    if result.headings.is_empty() {
+      result.series.records.size == given.size
+    } else {
+      result.series.records.size == given.size - 1 and result.headings == given[0].cells
+    }
+  }
+
+  claim if succeeds and result.headings.first() is some(date) {
+    every byte in date.bytes { byte is not '0'..='9' }
+  }
+
   separator = separator_of(text)
   var rows = split_rows(text, separator)
+  first_line = rows.first()?.line
   headings: List<Text> = if rows.first() is some(first) and is_heading(first) {
     rows.remove(0).cells
   } else {
     []
   }
 
-  records = rows.map(row => read_record(row, separator))
+  records = rows.map(row => read_record(row, separator, row.line == first_line))
   if separator == ',' and headings.is_empty() { refuse_cut_figures(rows) }
 
   if records.size < 2 {
@@ -85,11 +99,15 @@ fn split_rows(text: Str, separator: csv.Separator) -> List<Row> {
   }
 }
 
+// A column of figures may have a name such as “CO2”, but “12O” is more likely a mistyped figure.
 fn is_heading(row: Row) -> Bool {
-  row.cells.size == 2 and not row.cells.join("").bytes.any(byte => byte.is_digit())
+  [date, figure] = row.cells else return false
+  not has_digit(date) and (not has_digit(figure) or figure[0].is_letter())
 }
 
-fn read_record(row: Row, separator: csv.Separator) -> Record {
+fn has_digit(cell: Str) -> Bool { cell.bytes.any(byte => byte.is_digit()) }
+
+fn read_record(row: Row, separator: csv.Separator, is_first_line: Bool) -> Record {
   if row.cells.size > 2 {
     fail on_line(row.line, "has more than two columns. Write 1200 rather than 1,200.")
   }
@@ -101,8 +119,14 @@ fn read_record(row: Row, separator: csv.Separator) -> Record {
   // Between semicolons, a comma is usually a decimal mark, and a point may mark thousands.
   typed = row.cells[1].replace("−", "-")
   digits = if separator != ';' and has_thousands(typed) { typed.replace(",", "") } else { typed }
-  amount = Amount.read(digits)
-    else fail on_line(row.line, "needs a plain number such as 1200.5, with up to three decimals.")
+  amount = Amount.read(digits) else {
+    advice = if is_first_line { " If it's a heading, delete it." } else { "" }
+    fail on_line(
+      row.line,
+      "needs a plain number such as 1200.5, with up to three decimals.{advice}",
+    )
+  }
+
   if separator == ';' and typed.has('.') and has_thousands(unsigned(typed).replace(".", ",")) {
     readings = "{typed.replace(".", "")} or {plain(amount)}"
     fail on_line(row.line, "could mean {readings}. Leave out the point, or write {typed}0.")
