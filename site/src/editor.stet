@@ -72,7 +72,7 @@ pub view Editor(start: Series?, on.finish: Series, on.close) {
           value={edit @draft.lines}
         ></textarea>
         <small>
-          "A date and a figure on each line, oldest first. You can paste two columns from a spreadsheet."
+          "A date and a figure on each line, oldest first. You can paste two columns from a spreadsheet. Write decimals with a point, as in 1200.5."
         </small>
       </label>
       <div class="verdict" role="status">

@@ -37,6 +37,12 @@ test "figures entered in mid show end the show, and are still there after a relo
   expect tab.is_visible("3 records. This replaces your saved “Cones”.")
 }
 
+test "the editor says how to write decimals" {
+  tab = open_tab("/")
+  tab.click("Enter your own")
+  expect tab.has_text(css("form small"), "Write decimals with a point, as in 1200.5.")
+}
+
 test "a mistake is pointed out, and nothing can be drawn until it's mended" {
   tab = open_tab("/")
   fill_in(tab, "Cones", "May, 120\nJune, lots")
