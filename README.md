@@ -30,26 +30,12 @@ tried, any of which you can watch. **Copy link** gives students the same figures
 - **The darker marks** are the first and the last. For holding steady, while any trick is on, they're
   the largest and the smallest, and the earliest of each on a tie. So if all are equal, only the first
   is darker.
-
-## Open questions
-
-The brief leaves these open. This is what the page does today.
-
-- **What is "strongest"?** It's the biggest apparent rise, the biggest apparent fall, or for holding
-  steady, the least variation between the largest mark and the smallest. All are rounded to a tenth
-  of a percent, and a tie goes to fewer tricks.
-- **Which tricks hide data?** Cropping hides whole records, and a running total hides their own
-  figures. Each lists them. A figure that's added to a total of zero is drawn as itself, so it isn't
-  listed: 5, −5, 3, 0, 4 is drawn as 5, 0, 3, 3, 7, which hides the −5, the 0 and the 4. The other
-  tricks still draw every record, and say that they hide none, though one can be too small to see.
-  With 120 records soaring, the first balloon is about a pixel. Such records could be listed too.
-- **Do any teachers write 1.200,5 for 1,200.5?** Figures are read the English way, and only
-  semicolons between the columns make the page doubt that. So pasted from a German spreadsheet,
-  "1.200" is 1.2 and "1,250" is 1250, and a typed "2019 81,2" is a 2 dated "2019 81". The editor
-  could ask which notation is meant.
-- **How safe do saved figures have to be?** They're only in the browser's local storage. A browser
-  that's killed can lose the last minute's, and if the stored text is damaged, the page opens with
-  none and doesn't say why. A copied link is the only backup.
+- **The strongest combination** has the biggest apparent rise, the biggest apparent fall, or for
+  holding steady, the least apparent variation. A tie, to a tenth of a percent, goes to fewer tricks.
+- **Only the crop and the running total hide records,** and each lists them. Cropping hides whole
+  records, and a running total hides their own figures, unless it draws one as itself. So 5, −5, 3, 0,
+  4 is drawn as 5, 0, 3, 3, 7, which hides the −5, the 0 and the 4. A mark that's drawn to scale isn't
+  hidden, however small.
 
 ## The rules, and how they're checked
 
@@ -130,6 +116,9 @@ what he says.
   other first line is a record, and if that lacks a plain number, the page suggests deleting it. So
   "Year, CO2" and "May, n/a" are skipped, "Year, 2015 prices" is refused, and "Month, 2026" is still a
   record.
+- Figures are read the English way, with a point for decimals. The editor says so, and doesn't ask.
+  So pasted from a German spreadsheet, "1.200" is 1.2 and "1,250" is 1250, and a typed "2019 81,2" is
+  a 2 dated "2019 81".
 - Two kinds of figure are refused as ambiguous, with advice: "1.200" between semicolons, and
   "Week 1,200". The second is read as 200 if there's a heading, or if a line such as "Week 2,95" shows
   that a bare comma ends the date.
@@ -143,7 +132,9 @@ what he says.
 - A crowded chart labels only some of its marks, and long dates are shortened, though never so that
   two look alike. The table below it has them all in full.
 - Your figures are kept in your browser, one series for each title, and the page opens on the latest.
-  A link holds the figures themselves. Nothing is sent to a server.
+  Nothing is sent to a server. A link holds the figures themselves, and is the backup: a browser that's
+  killed can lose the last minute's saves, and if its storage is damaged, the page opens with none and
+  doesn't say why.
 - The page asks before it throws away what you've typed, or saves over figures other than the ones
   that you opened with Edit.
 

@@ -175,7 +175,7 @@ test "however figures are written, they're read as they were meant or else refus
 ) {
   for gap in Gap.all {
     for notation in Notation.all {
-      // Only semicolons give this notation away. README.md asks the owner about the rest.
+      // Only semicolons give this notation away. Elsewhere, figures are read the English way.
       if notation == :continental and (gap != :semicolon or dating == :undated) { continue }
       style = Style { dating, gap, notation, has_heading }
       for scale in [1, 10, 1000, 100_100, 10_000_000] {
