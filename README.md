@@ -9,9 +9,11 @@ experimental, and this one has been tried only in Chromium.
 2. **Pick a claim**: soaring, collapsing or holding steady. He plays his tricks one at a time, and
    you can pause him. He waits while the tab is hidden.
 3. **Pull the tricks off** by their cords, in any order, until the chart is honest again.
+4. **Build your own lie** from the same tricks, and see whether it beats his.
 
 Below the stage, one table shows what became of each record, and another has every combination he
-tried, any of which you can watch. **Copy link** gives students the same figures and claim.
+tried, any of which you can watch. **Copy link** gives students the same figures and claim,
+and while they build, their lie too.
 
     stet run --watch                  # serves the page
     stet prove --thorough             # proves the claims
@@ -36,6 +38,28 @@ tried, any of which you can watch. **Copy link** gives students the same figures
   records, and a running total hides their own figures, unless it draws one as itself. So 5, −5, 3, 0,
   4 is drawn as 5, 0, 3, 3, 7, which hides the −5, the 0 and the 4. A mark that's drawn to scale isn't
   hidden, however small.
+
+## Building a lie
+
+- **Build your own lie** appears once a claim is picked. It stops his show, and starts from the honest
+  chart. Students mix the tricks in any order, and the tags hang in his. A trick that's pulled off
+  keeps its setting until it's put back.
+- **The crop** runs from the first record that they choose to the last. As his does, it has to hide
+  something, keep at least three records and a third of the series, and not start on a 0. Any other
+  choice leaves the chart alone, and says why. Fewer than four records can't be cropped.
+- **The axis** starts exactly where they type, which can be any figure, with or without commas for
+  thousands. Above 0 it's shortened, below 0 it's stretched, and 0 takes the trick off, tag and all.
+  Its other end is chosen as his is.
+- **The axis rests** unless every mark plots a number above its start, and the chart is then drawn
+  without it. It still counts as a trick that's on, for the headline, the darker marks and the link.
+- **An axis's tag,** his too, says that differences look bigger only if the trick makes the apparent
+  change or variation bigger and neither smaller. The same goes for "smaller".
+- **The verdict** says whether their chart is convincing, and whether its apparent reading beats, ties
+  with or loses to his pick's, to a tenth of a percent. The number of tricks doesn't count.
+- **Picking a claim, or Watch,** goes back to his show, and their lie waits as they left it. Opening
+  other figures clears it, though opening the same ones again doesn't. It's never saved.
+- **A link** that's copied while they build has the tricks that are on, and their settings. Opening it
+  plays them in his order, and then they can be changed. If a setting would be refused, it's damaged.
 
 ## The rules, and how they're checked
 
@@ -129,8 +153,9 @@ what he says.
   those mixes is, he tries them all again with the axis upside down.
 - The remaining tricks are worked out afresh when one is pulled off, so the nose can grow when you
   expect it to shrink. Its ruler is compressed toward the far end.
-- A crowded chart labels only some of its marks, and long dates are shortened, though never so that
-  two look alike. The table below it has them all in full.
+- A crowded chart labels only some of its marks, but always the darker ones. It leaves clear space
+  between its dates, and shortens long ones, though never so that two look alike. The table below it
+  has them all in full.
 - Your figures are kept in your browser, one series for each title, and the page opens on the latest.
   Nothing is sent to a server. A link holds the figures themselves, and is the backup: a browser that's
   killed can lose the last minute's saves, and if its storage is damaged, the page opens with none and
