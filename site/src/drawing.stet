@@ -1,9 +1,11 @@
 // Turns a frame's fractions into SVG coordinates, outlines and labels that fit.
 import ./frame { Frame, Shape, mix }
 
-// Roughly how wide one character of a label is.
+// Roughly how wide and how tall one character of a label is.
 const char_width = 7.6
-const label_gap = 2.0
+const line_height = 16.0
+
+const value_gap = 2.0
 const longest_label = 14
 
 // The plot's place within the picture.
@@ -38,41 +40,76 @@ fn Area.side(self, shape: Shape, shown: Frame, direction: F64) -> List<Text> {
   })
 }
 
-// `index` says which of the chart's marks a label belongs to, and `x` is its center.
-pub data Label { key index: Int, text: Text, x: F64 }
+// `index` says which of the chart's marks a label belongs to. `x` is its center, and `y` its foot.
+pub data Label { key index: Int, text: Text, x: F64, y: F64, width: F64 }
 
-// Places as many evenly spaced labels as will fit. Those at the two ends are always placed.
-pub fn Area.place(self, texts: [Text], shapes: [Shape]) -> List<Label> {
-  require texts.size == shapes.size and texts.size >= 2
+// The darker marks always get their figures, and the others get theirs where there's room.
+pub fn Area.place_values(
+  self,
+  values: [Text],
+  shapes: [Shape],
+  base: F64,
+  darker: (Int, Int),
+) -> List<Label> {
+  require values.size == shapes.size and values.size >= 2
 
-  labels = List.filled_by(texts.size, index => @label(index, texts[index], shapes[index]))
-  (first, last) = (labels[0], labels[labels.size - 1])
-  widest = texts.map(text => text.char_count()).max() else 0
-  spacing = (shapes[1].center - shapes[0].center) * @width
-  stride = ((F64(widest) * char_width + label_gap) / spacing).ceil().to_int_clamped(1)
-  labels.filter(label => {
-    is_end = label.index == first.index or label.index == last.index
-    is_end or (label.index % stride == 0 and label.is_clear_of(first) and label.is_clear_of(last))
+  var labels = List.filled_by(values.size, index => {
+    (text, shape) = (values[index], shapes[index])
+    width = F64(text.char_count()) * char_width
+    Label { index, text, x: @center(shape, width), y: @y(max(shape.tip, base)) - 6.0, width }
   })
+
+  // If those two would collide, the higher one moves up, and the other down if that isn't enough.
+  (upper, lower) = if labels[darker.0].y <= labels[darker.1].y {
+    darker
+  } else {
+    (darker.1, darker.0)
+  }
+
+  if upper != lower and not labels[upper].is_clear_of(labels[lower], value_gap) {
+    labels[upper].y = min(labels[upper].y, max(labels[lower].y - line_height, line_height))
+    labels[lower].y = max(labels[lower].y, labels[upper].y + line_height)
+  }
+
+  @thin_out(labels, shapes, value_gap, [upper, lower])
 }
 
-// Dates may stay too long for both ends to fit, and then only the first is placed.
 pub fn Area.place_dates(self, dates: [Text], shapes: [Shape]) -> List<Label> {
-  labels = @place(shortened(dates), shapes)
-  labels.filter(label => label.index == 0 or label.is_clear_of(labels[0]))
+  require dates.size == shapes.size and dates.size >= 2
+
+  texts = shortened(dates)
+  labels = List.filled_by(texts.size, index => {
+    width = F64(texts[index].char_count()) * char_width
+    Label { index, text: texts[index], x: @center(shapes[index], width), y: @y(0.0) + 21.0, width }
+  })
+
+  @thin_out(labels, shapes, value_gap, [0])
+}
+
+// Keeps the `wanted` labels. Then it keeps those at the ends, and evenly spaced ones, if they fit.
+fn Area.thin_out(self, labels: [Label], shapes: [Shape], gap: F64, wanted: [Int]) -> List<Label> {
+  widest = labels.map(label => label.width).max() else 0.0
+  spacing = (shapes[1].center - shapes[0].center) * @width
+  stride = ((widest + gap) / spacing).ceil().to_int_clamped(1)
+  ends = [labels[0], labels[labels.size - 1]]
+
+  var kept = labels.filter(label => wanted.has(label.index))
+  for label in ends + labels.filter(label => label.index % stride == 0) {
+    if kept.all(other => label.is_clear_of(other, gap)) { kept.push(label) }
+  }
+
+  kept.sorted_by(label => label.index)
 }
 
 // A label near either edge is moved in, so that it isn't cut off.
-fn Area.label(self, index: Int, text: Str, shape: Shape) -> Label {
-  inset = half_width(text) - 6.0
-  Label { index, text, x: max(min(@x(shape.center), @x(1.0) - inset), @x(0.0) + inset) }
+fn Area.center(self, shape: Shape, label_width: F64) -> F64 {
+  inset = label_width / 2.0 - 6.0
+  max(min(@x(shape.center), @x(1.0) - inset), @x(0.0) + inset)
 }
 
-fn Label.is_clear_of(self, other: Label) -> Bool {
-  (@x - other.x).abs() >= half_width(@text) + half_width(other.text)
+fn Label.is_clear_of(self, other: Label, gap: F64) -> Bool {
+  (@x - other.x).abs() >= (@width + other.width) / 2.0 + gap
 }
-
-fn half_width(text: Str) -> F64 { F64(text.char_count()) * char_width / 2.0 }
 
 // Shortens long dates, but never so that different ones look alike.
 fn shortened(dates: [Text]) -> List<Text> {

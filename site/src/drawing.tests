@@ -17,12 +17,48 @@ fn evenly_spaced(count: Size) -> List<Shape> {
 // Which of six evenly spaced marks get a label.
 fn labeled(text: Text, width: F64) -> List<Int> {
   area = Area { left: 0.0, top: 0.0, width, height: 100.0 }
-  area.place(List.filled(6, text), evenly_spaced(6)).map(label => label.index)
+  area.place_values(List.filled(6, text), evenly_spaced(6), 0.0, (0, 5)).map(label => label.index)
 }
 
 expect labeled("2026", 600.0) == [0, 1, 2, 3, 4, 5]
 expect labeled("2026", 150.0) == [0, 2, 5]
 expect labeled("September 2026", 330.0) == [0, 5]
+
+type Digits = Int where 1 <= it <= 21
+type Percent = Int where 0 <= it <= 100
+type Bars = List<(Digits, Percent)> where 2 <= it.size <= 120
+
+test "the darker marks get their figures, and no figure touches another or leaves the plot" (
+  bars: Bars,
+  one: u8,
+  other: u8,
+) {
+  darker = (Int(one) % bars.size, Int(other) % bars.size)
+  values = bars.map(((digits, _)) => "8".repeat(digits))
+  var shapes = evenly_spaced(bars.size)
+  for i, (_, height) in bars { shapes[i].tip = F64(height) / 100.0 }
+
+  area = Area { left: 0.0, top: 22.0, width: each(160.0, 300.0, 620.0), height: 168.0 }
+  labels = area.place_values(values, shapes, 0.0, darker)
+  for index in [darker.0, darker.1] { expect labels.count(label => label.index == index) == 1 }
+  for i, label in labels {
+    expect label.text == values[label.index] and 13.0 <= label.y <= area.y(0.0)
+    for earlier in labels[..i] {
+      characters = F64(label.text.size + earlier.text.size)
+      expect (label.x - earlier.x).abs() >= 3.8 * characters or (label.y - earlier.y).abs() >= 15.0
+    }
+  }
+}
+
+test "darker neighbors have their figures one above the other, with the taller's on top" {
+  (tip, feet) = each((1.0, [32.0, 16.0]), (0.5, [67.0, 51.0]), (0.01, [116.0, 100.0]))
+  var shapes = evenly_spaced(36)
+  shapes[9].tip = tip - 0.01
+  shapes[10].tip = tip
+  area = Area { left: 0.0, top: 22.0, width: 300.0, height: 100.0 }
+  labels = area.place_values(List.filled(36, "100"), shapes, 0.0, (10, 9))
+  expect labels.filter(label => label.index is 9 | 10).map(label => label.y) == feet
+}
 
 expect clipped("September 2026") == "September 2026"
 expect clipped("25 décembre 2026") == "25 déce…e 2026"
@@ -59,7 +95,7 @@ test "different dates get different labels, which don't overlap" (
     expect label.text == date or dates.any(other => other.char_count() > 14)
     for earlier in labels[..i] {
       expect (earlier.text == label.text) == (dates[earlier.index] == date)
-      expect earlier.x + half_width(earlier.text) <= label.x - half_width(label.text) + 0.01
+      expect earlier.x + earlier.width / 2.0 <= label.x - label.width / 2.0 + 0.01
     }
   }
 }

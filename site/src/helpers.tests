@@ -6,6 +6,15 @@ pub fn yearly(values: [Figure], first_year: Int = 2001) -> Series {
   Series { title: "Sales", unit: "crates", records }
 }
 
+// Three years of months, too many to label, with a dip in the tenth and a spike in the eighteenth.
+pub fn crowded() -> Series {
+  records = List.filled_by(36, i => {
+    Record { label: "m{i + 1}", value: if i == 9 { 60 } else if i == 17 { 260 } else { 100 } }
+  })
+
+  Series { title: "Sales", unit: "crates", records }
+}
+
 // With so few values to draw from, ties, zeros and totals that cancel out are common.
 pub type Small = Int where -4 <= it <= 9
 pub type SmallFigures = List<Small> where 2 <= it.size <= 14

@@ -17,7 +17,7 @@ pub view Picture(chart: Chart, darker: (Int, Int), shown: Frame, width: F64, hei
       y1={area.y(shown.base)}
       y2={area.y(shown.base)}
     />
-    <Labels chart={chart} shown={shown} area={area}/>
+    <Labels chart={chart} darker={darker} shown={shown} area={area}/>
   </svg>
 }
 
@@ -77,22 +77,23 @@ view Marks(chart: Chart, darker: (Int, Int), shown: Frame, area: Area) {
   }
 }
 
-view Labels(chart: Chart, shown: Frame, area: Area) {
+view Labels(chart: Chart, darker: (Int, Int), shown: Frame, area: Area) {
   // For an instant after new figures are chosen, the frame can still be that of the old ones.
   end = chart.start + chart.marks.size
 
   if end > shown.shapes.size { return }
 
   shapes = shown.shapes[chart.start..end]
+  values = chart.marks.map(mark => amount_text(mark.plotted))
 
   for label in area.place_dates(chart.marks.map(mark => mark.record.label), shapes) {
-    <text class="date" x={label.x} y={area.y(0.0) + 21.0} opacity={shapes[label.index].presence}>
+    <text class="date" x={label.x} y={label.y} opacity={shapes[label.index].presence}>
       {label.text}
     </text>
   }
-  for label in area.place(chart.marks.map(mark => amount_text(mark.plotted)), shapes) {
-    shape = shapes[label.index]
-    y = area.y(max(shape.tip, shown.base)) - 6.0
-    <text class="value" x={label.x} y={y} opacity={shape.presence}>{label.text}</text>
+  for label in area.place_values(values, shapes, shown.base, darker) {
+    <text class="value" x={label.x} y={label.y} opacity={shapes[label.index].presence}>
+      {label.text}
+    </text>
   }
 }
