@@ -1,10 +1,12 @@
 // Turns a frame's fractions into SVG coordinates, outlines and labels that fit.
 import ./frame { Frame, Shape, mix }
 
-// Roughly how wide and how tall one character of a label is.
+// Roughly how wide and how tall one digit of a label is.
 const char_width = 7.6
 const line_height = 16.0
 
+// Dates are all on one line, so they need more than a word's space to keep them apart.
+const date_gap = 8.0
 const value_gap = 2.0
 const longest_label = 14
 
@@ -79,11 +81,29 @@ pub fn Area.place_dates(self, dates: [Text], shapes: [Shape]) -> List<Label> {
 
   texts = shortened(dates)
   labels = List.filled_by(texts.size, index => {
-    width = F64(texts[index].char_count()) * char_width
+    width = date_width(texts[index])
     Label { index, text: texts[index], x: @center(shapes[index], width), y: @y(0.0) + 21.0, width }
   })
 
-  @thin_out(labels, shapes, value_gap, [0])
+  @thin_out(labels, shapes, date_gap, [0])
+}
+
+fn date_width(date: Str) -> F64 {
+  var width = 0.0
+  for char in date.chars { width += width_of(char) }
+  width
+}
+
+// These err on the wide side, since the font depends on the device.
+fn width_of(char: Char) -> F64 {
+  match char {
+    ' ' | ',' | '.' | '/' | 'i' | 'j' | 'l' | 'f' | 'r' | 't' => 5.0
+    'm' | 'w' | 'M' | 'W' | '%' | '@' | 'Æ' | 'Œ' | 'Ж'..='Я' => 13.2
+    '0'..='9' | 'a'..='z' | '-' | 'ç'..='ÿ' => char_width
+    '!'..='\u{7ff}' => 10.2         // Capitals, and other alphabets.
+    '\u{800}'..='\u{ffff}' => 13.2  // Chinese, Japanese, Korean and the ellipsis.
+    else => 17.0                    // Emoji.
+  }
 }
 
 // Keeps the `wanted` labels. Then it keeps those at the ends, and evenly spaced ones, if they fit.

@@ -66,6 +66,13 @@ expect clipped("25 décembre 2026") == "25 déce…e 2026"
 expect shortened(["Week beginning 7 September 2026", "Week beginning 14 September 2026"])
   == ["…beginning 7…", "…beginning 14…"]
 
+test "both ends of a long series are dated on a phone, in any alphabet" {
+  date = each("September 2026", "SEPTEMBER 2026", "Сентябрь 2026", "2026年12月31日")
+  area = Area { left: 0.0, top: 0.0, width: 290.0, height: 100.0 }
+  expect area.place_dates(List.filled(6, date), evenly_spaced(6)).map(label => label.index)
+    == [0, 5]
+}
+
 table Word  | text: Str {
   weekday   | "Wednesday,"
   month     | "September"
@@ -95,7 +102,7 @@ test "different dates get different labels, which don't overlap" (
     expect label.text == date or dates.any(other => other.char_count() > 14)
     for earlier in labels[..i] {
       expect (earlier.text == label.text) == (dates[earlier.index] == date)
-      expect earlier.x + earlier.width / 2.0 <= label.x - label.width / 2.0 + 0.01
+      expect earlier.x + earlier.width / 2.0 + 8.0 <= label.x - label.width / 2.0 + 0.01
     }
   }
 }

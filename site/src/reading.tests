@@ -1,5 +1,5 @@
 // Reads the drawing on the stage, and the tables below it, back out of the page.
-import test_tabs { BrowserTab, css, open_tab }
+import test_tabs { BoundingBox, BrowserTab, css, open_tab }
 import ./ink { points_of }
 import ./series { Series }
 
@@ -49,6 +49,21 @@ pub fn outlines(tab: BrowserTab) -> List<Text> {
 pub fn darker_marks(tab: BrowserTab) -> List<Int> {
   places = List.filled_by(tab.count(css(".mark")), i => i)
   places.filter(i => tab.count(css(".marks > .measured:nth-child({i + 1})")) == 1)
+}
+
+// Fails if any two labels on the chart overlap, or if two dates are less than two spaces apart.
+pub fn expect_clear_labels(tab: BrowserTab) {
+  dates = boxes(tab, ".date")
+  for i in 1..dates.size { expect dates[i].x - dates[i - 1].x - dates[i - 1].width >= 7.0 }
+
+  labels = boxes(tab, ".date, .value")
+  for i, label in labels { expect not labels[..i].any(earlier => earlier.overlaps(label)) }
+}
+
+fn boxes(tab: BrowserTab, selector: Str) -> List<BoundingBox> {
+  List.filled_by(tab.count(css(selector)), i => {
+    tab.bounding_box(css("figure :nth-child({i + 1} of {selector})"))
+  })
 }
 
 // The width and height of each mark, from left to right.
