@@ -81,7 +81,9 @@ pub fn Act.chart(self) -> Chart {
         chart.plot(@series, found.crop, @worn) == chart.plot(@series, found.crop, attempt.tricks)
       }
     } by {
-      chart.the_order_of_tricks_makes_no_difference(@series, found.crop, @worn, attempt.tricks)
+      chart.the_order_of_tricks_makes_no_difference(
+        @series, found.crop, @worn, attempt.tricks, none,
+      )
     }
   }
 
@@ -235,6 +237,7 @@ pub proof fn putting_a_trick_back_undoes_pulling_it_off(act: Act, trick: Trick) 
     crop,
     pulled_and_put_back(act, trick).worn,
     act.worn,
+    none,
   )
 }
 

@@ -1,7 +1,7 @@
 // The vertical axis, and the three tricks that tamper with it. Its values are in thousandths, which
 // are the units of an Amount.
-import ./series { largest_total }
-import ./tricks { Trick }
+import ./series { Figure, largest_total }
+import ./tricks { Trick, moves_the_start }
 
 // No bar is taller than this, even on a stretched axis.
 pub const tallest = 17 * largest_total
@@ -26,8 +26,9 @@ pub fn Axis.ticks(self) -> List<Int> {
   values.sorted()
 }
 
-// Makes an axis for values from `least` to `most`.
-pub fn fit(least: Int, most: Int, tricks: [Trick]) -> Axis {
+// Makes an axis for values from `least` to `most`. If it's shortened or stretched, students give
+// its `start`, and the puppet leaves that to be worked out.
+pub fn fit(least: Int, most: Int, tricks: [Trick], start: Figure? = none) -> Axis {
   require -largest_total <= least <= most <= largest_total
   claim never panics
   claim terminates
@@ -42,19 +43,33 @@ pub fn fit(least: Int, most: Int, tricks: [Trick]) -> Axis {
   claim result.is_flipped == tricks.has(:flip)
   claim result.base == 0 or tricks.has(:flip) or tricks.has(:shorten) or tricks.has(:stretch)
 
-  // An axis is shortened if there's room, and a stretched one is mostly padding.
-  claim (result.low > 0) == (tricks.has(:shorten) and least > 1)
-  claim if tricks.has(:stretch) and not tricks.has(:shorten) { least - result.low > most - least }
+  // His axis is shortened if there's room, and a stretched one is mostly padding.
+  claim if start is none { (result.low > 0) == (tricks.has(:shorten) and least > 1) }
+  claim if start is none and tricks.has(:stretch) and not tricks.has(:shorten) {
+    least - result.low > most - least
+  }
 
-  claim if not result.is_flipped and (result.low > 0 or tricks.has(:stretch)) {
+  claim if start is none and not result.is_flipped and (result.low > 0 or tricks.has(:stretch)) {
     result.base == result.low
   }
 
-  is_flipped = tricks.has(:flip)
-  is_shortened = tricks.has(:shorten) and least > 0
-  is_stretched = tricks.has(:stretch)
+  // Theirs starts exactly where they said, if every value is above that.
+  claim if start is some(given) and given.units < least and moves_the_start(tricks) {
+    result.low == given.units and (result.is_flipped or result.base == given.units)
+  }
 
-  bottom = if is_shortened {
+  is_flipped = tricks.has(:flip)
+  is_shortened = start is none and tricks.has(:shorten) and least > 0
+  is_stretched = start is none and tricks.has(:stretch)
+  exact: Int? = if moves_the_start(tricks) and start is some(given) and given.units < least {
+    given.units
+  } else {
+    none
+  }
+
+  bottom = if exact is some(units) {
+    units
+  } else if is_shortened {
     just_below(least, most)
   } else if is_stretched {
     far_below(least, most)
@@ -66,9 +81,10 @@ pub fn fit(least: Int, most: Int, tricks: [Trick]) -> Axis {
   if is_flipped { top += max((top - bottom) / 4, 1) }
 
   step = round_step((top - bottom) / 6)
-  low = if is_shortened { bottom } else { round_down(bottom, step) }
+  low = if is_shortened or exact is not none { bottom } else { round_down(bottom, step) }
   high = -round_down(-top, step)
-  base = if is_flipped { high } else if is_shortened or is_stretched { low } else { 0 }
+  is_moved = is_shortened or is_stretched or exact is not none
+  base = if is_flipped { high } else if is_moved { low } else { 0 }
   Axis { low, high, step, base, is_flipped }
 }
 

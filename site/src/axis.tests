@@ -23,6 +23,31 @@ test "an upside-down axis gives the largest value the shortest bar" {
   expect (axis.height_of(20), axis.height_of(80)) == (80, 20)
 }
 
-test "any axis has a handful of ticks" (a: i32, b: i32, tricks: List<Trick>) {
-  expect 2 <= fit(min(a, b), max(a, b), tricks).ticks().size <= 12
+test "a start that's given is used exactly, and is labeled" {
+  expect fit(425_000, 472_000, [:shorten], start: 419.999).ticks()
+    == [419_999, 430_000, 440_000, 450_000, 460_000, 470_000, 480_000]
+  axis = fit(-5000, -3000, [:stretch], start: -6.001)
+  expect (axis.height_of(-5000), axis.height_of(-3000), axis.high) == (1001, 3001, 0)
+}
+
+test "a start rests unless every value is above it" {
+  others: List<Trick> = if each(false, true) { [:flip] } else { [] }
+  expect fit(425, 472, others + [:shorten], start: 0.425) == fit(425, 472, others)
+  expect fit(-180, 540, others + [:stretch], start: -0.1) == fit(-180, 540, others)
+  expect fit(425, 472, others + [:shorten], start: 0.424).low == 424
+}
+
+test "given the start that he would choose, the other end is his too" (
+  a: u32,
+  b: u32,
+  is_flipped: Bool,
+) {
+  (least, most) = (Int(min(a, b)) + 2, Int(max(a, b)) + 2)
+  tricks: List<Trick> = if is_flipped { [:flip, :shorten] } else { [:shorten] }
+  his = fit(least, most, tricks)
+  expect fit(least, most, tricks, start: Figure(series.Amount.units(his.low))) == his
+}
+
+test "any axis has a handful of ticks" (a: i32, b: i32, tricks: List<Trick>, start: Figure?) {
+  expect 2 <= fit(min(a, b), max(a, b), tricks, start: start).ticks().size <= 12
 }

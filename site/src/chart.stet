@@ -1,7 +1,7 @@
 // Works out a chart from a series and a list of tricks. Every chart is made afresh from the series,
 // and never from another chart, so a trick that's removed can't leave anything behind.
 import ./axis { Axis }
-import ./series { Amount, Record, Series, largest_figure, largest_total, max_records }
+import ./series { Amount, Figure, Record, Series, largest_figure, largest_total, max_records }
 import ./tricks { Trick, are_same }
 
 // The records that cropping keeps, from position `from` up to but not including `to`.
@@ -19,7 +19,8 @@ pub data Chart {
   is_inflated: Bool,
 }
 
-pub fn plot(series: Series, crop: Crop, tricks: [Trick]) -> Chart {
+// `axis_start` is where students want a shortened or stretched axis to start.
+pub fn plot(series: Series, crop: Crop, tricks: [Trick], axis_start: Figure? = none) -> Chart {
   require crop.to <= series.records.size
 
   // Any figures can be charted, and no bar is too tall to measure.
@@ -55,13 +56,15 @@ pub fn plot(series: Series, crop: Crop, tricks: [Trick]) -> Chart {
   }
 
   // Each of the other tricks is on the chart just when it's asked for.
-  claim result.is_inflated == tricks.has(:inflate) and result.axis == axis_for(result.marks, tricks)
+  claim result.is_inflated == tricks.has(:inflate)
+  claim result.axis == axis_for(result.marks, tricks, axis_start)
   claim result.axis.is_flipped == tricks.has(:flip)
 
-  // With no tricks, nothing about the chart depends on the crop, not even its axis.
+  // With no tricks, nothing about the chart depends on the settings, not even its axis.
   claim if tricks.is_empty() { is_honest(result, series) }
   claim if tricks.is_empty() {
-    result.marks == marks_for(series.records, false) and result.axis == axis_for(result.marks, [])
+    result.marks == marks_for(series.records, false)
+      and result.axis == axis_for(result.marks, [], none)
   }
 
   records = series.records
@@ -70,7 +73,7 @@ pub fn plot(series: Series, crop: Crop, tricks: [Trick]) -> Chart {
   Chart {
     start: from,
     hidden: records[..from] + records[to..],
-    axis: axis_for(marks, tricks),
+    axis: axis_for(marks, tricks, axis_start),
     marks,
     is_inflated: tricks.has(:inflate),
   }
@@ -82,12 +85,14 @@ pub proof fn the_order_of_tricks_makes_no_difference(
   crop: Crop,
   first: [Trick],
   second: [Trick],
+  axis_start: Figure?,
 ) {
   require crop.to <= series.records.size and are_same(first, second)
-  claim plot(series, crop, first) == plot(series, crop, second)
+  claim plot(series, crop, first, axis_start: axis_start)
+    == plot(series, crop, second, axis_start: axis_start)
 
-  spec one = plot(series, crop, first)
-  spec other = plot(series, crop, second)
+  spec one = plot(series, crop, first, axis_start: axis_start)
+  spec other = plot(series, crop, second, axis_start: axis_start)
   prove every i, mark in one.marks { mark == other.marks[i] }
   prove one.marks == other.marks
 }
@@ -117,10 +122,11 @@ pub proof fn the_records_without_a_mark_are_the_hidden_ones(
   series: Series,
   crop: Crop,
   tricks: [Trick],
+  axis_start: Figure?,
 ) {
   require crop.to <= series.records.size
 
-  spec chart = plot(series, crop, tricks)
+  spec chart = plot(series, crop, tricks, axis_start: axis_start)
   claim if tricks.has(:crop) {
     chart.hidden == series.records[..crop.from] + series.records[crop.to..]
   }
@@ -152,11 +158,12 @@ pub proof fn a_running_total_lists_exactly_what_it_buries(
   series: Series,
   crop: Crop,
   tricks: [Trick],
+  axis_start: Figure?,
 ) {
   require crop.to <= series.records.size
 
   spec shown = if tricks.has(:crop) { series.records[crop.from..crop.to] } else { series.records }
-  spec chart = plot(series, crop, tricks)
+  spec chart = plot(series, crop, tricks, axis_start: axis_start)
   claim if tricks.has(:total) {
     chart.buried() == piled_up(shown, shown.size)
   } else {
@@ -208,7 +215,7 @@ fn marks_for(records: [Record], is_total: Bool) -> List<Mark> {
   marks
 }
 
-fn axis_for(marks: [Mark], tricks: [Trick]) -> Axis {
+fn axis_for(marks: [Mark], tricks: [Trick], start: Figure?) -> Axis {
   require marks.size > 0
   proved require every mark in marks { mark.plotted.units.abs() <= largest_total }
   claim never panics
@@ -216,5 +223,5 @@ fn axis_for(marks: [Mark], tricks: [Trick]) -> Axis {
 
   values = marks.map(mark => mark.plotted.units)
   (some(least), some(most)) = (values.min(), values.max()) else panic("a chart has a mark")
-  axis.fit(least, most, tricks)
+  axis.fit(least, most, tricks, start: start)
 }

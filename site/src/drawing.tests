@@ -1,5 +1,5 @@
 import ./chart { Crop }
-import ./helpers { SmallFigures, series_from, small_series }
+import ./helpers { Small, SmallFigures, series_from, small_series }
 import ./ink { ink_of, shows_change }
 import ./measure
 import ./series { Amount, Figure, Series }
@@ -110,7 +110,7 @@ test "different dates get different labels, which don't overlap" (
 // This is far larger than any screen, so that rounding the coordinates hides next to nothing.
 const poster = Area { left: 0.0, top: 0.0, width: 200_000.0, height: 100_000.0 }
 
-fn expect_drawn_as_measured(figures: Series, played: [Trick]) {
+fn expect_drawn_as_measured(figures: Series, played: [Trick], start: Figure? = none) {
   count = figures.records.size
   crop = if count > 3 and figures.records[1].value != 0 {
     Crop { from: 1, to: count - 1 }
@@ -118,7 +118,7 @@ fn expect_drawn_as_measured(figures: Series, played: [Trick]) {
     chart.uncropped(figures)
   }
 
-  plotted = chart.plot(figures, crop, played)
+  plotted = chart.plot(figures, crop, played, axis_start: start)
   shown = frame.of(plotted, figures)
   inks = shown.shapes
     .filter(shape => shape.presence > 0.0)
@@ -150,6 +150,15 @@ test "figures around zero are drawn at the sizes that are measured" (
   played: List<Trick>,
 ) {
   expect_drawn_as_measured(small_series(numbers), played)
+}
+
+test "an axis with a given start is drawn at the sizes that are measured" (
+  numbers: SmallFigures,
+  played: List<Trick>,
+  start: Small,
+) {
+  given = Figure(Amount.units(1000 * start - 1500))
+  expect_drawn_as_measured(small_series(numbers), played + [:shorten], start: given)
 }
 
 test "huge figures that barely differ are drawn at the sizes that are measured" (

@@ -8,6 +8,8 @@ pub table Trick | title: Str {
   inflate       | "Inflated symbols"
 }
 
+pub fn moves_the_start(tricks: [Trick]) -> Bool { tricks.has(:shorten) or tricks.has(:stretch) }
+
 // Whether two lists have the same tricks, in any order.
 pub spec fn are_same(first: [Trick], second: [Trick]) -> Bool {
   every trick: Trick { first.has(trick) == second.has(trick) }
