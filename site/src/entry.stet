@@ -58,7 +58,13 @@ pub fn write(records: [Record]) -> Text {
   records.map(record => "{quoted(record.label)}, {plain(record.value)}").join("\n")
 }
 
-fn plain(value: Amount) -> Text { amount_text(value).replace(",", "").replace("−", "-") }
+// Reads a figure that was typed by itself, where a comma can only mark thousands.
+pub fn read_figure(text: Str) -> Figure? {
+  typed = text.trim().replace("−", "-")
+  Figure.of(try Amount.read(if has_thousands(typed) { typed.replace(",", "") } else { typed }))
+}
+
+pub fn plain(value: Amount) -> Text { amount_text(value).replace(",", "").replace("−", "-") }
 
 // A byte order mark needs quotes too, since the reader drops one that starts the text.
 fn quoted(label: Str) -> Text {

@@ -232,3 +232,20 @@ test "a first line is skipped as a heading, read as a record, or refused with a 
 }
 
 test "no text makes the reader panic" (text: Text) { expect outcome(text) != "" }
+
+test read_figure {
+  " 420.125 "         => 420.125
+  "−7,000"            => -7000
+  "-100000000000"     => -100_000_000_000
+  "0"                 => 0
+  ""                  => none
+  "abc"               => none
+  "420,5"             => none
+  "420.0001"          => none
+  "100000000001"      => none
+  "-100000000000.001" => none
+}
+
+test "a figure by itself is read back, however the page writes it" (figure: Figure) {
+  expect read_figure(plain(figure)) == figure and read_figure(amount_text(figure)) == figure
+}

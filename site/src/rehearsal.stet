@@ -149,7 +149,7 @@ fn flipped(played: [Trick]) -> List<Trick> {
 
 // A crop hides something, keeps at least three records and a third of the series, and doesn't start
 // at zero.
-spec fn is_allowed(crop: Crop, series: Series) -> Bool {
+pub spec fn is_allowed(crop: Crop, series: Series) -> Bool {
   kept = crop.to - crop.from
   crop.to <= series.records.size
     and 3 <= kept < series.records.size <= 3 * kept
