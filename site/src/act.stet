@@ -1,14 +1,20 @@
-// One performance: the tricks that the puppet means to play, and those that are on the chart now.
-import ./chart { Chart, is_honest }
+// One performance: the tricks that the puppet or the students mean to play, and those that are on
+// the chart now.
+import ./chart { Chart, Crop, is_honest }
+import ./lie { CropRefusal, Lie, crop_refusal }
 import ./measure { Gauge, Tenths }
 import ./rehearsal { Pitch, Rehearsal, is_no_weaker, rehearse }
-import ./series { Series }
+import ./series { Figure, Series }
 import ./tricks { Trick, are_same }
 
 // The latest thing to happen, which is what the puppet talks about.
 pub type Beat = opening | played(Trick) | pulled(Trick)
 
+// How the students left their lie, when he took the stage back.
+data SetAside { waiting: List<Trick> = [], worn: List<Trick> = [] }
+
 // Each trick in the plan starts out waiting. Once it's played, it's worn until it's pulled off.
+// While students build, the plan is their lie's tricks, including those that they've pulled off.
 pub type Act {
   pub readonly series: Series,
   pub readonly rehearsal: Rehearsal? = none,
@@ -16,6 +22,9 @@ pub type Act {
   pub readonly waiting: List<Trick> = [],
   pub readonly worn: List<Trick> = [],
   pub readonly beat: Beat = :opening,
+  pub readonly lie: Lie = Lie {},
+  pub readonly is_building: Bool = false,
+  set_aside: SetAside = SetAside {},
 }
   // Nothing that's done to an act alters its figures, not even by a method that's added later.
   claim every method { @series == old @series }
@@ -27,9 +36,16 @@ pub type Act {
   // Only a trick in the plan can reach the chart, so each has a tag.
   claim every trick in @worn { @plan.has(trick) }
   claim every trick in @waiting { @plan.has(trick) }
+  // Students build only once there's a claim to sell, and never with a crop that he couldn't use.
+  claim @lie.suits(@series)
+  claim if @is_building { @rehearsal is not none and @plan == @lie.tricks() }
+  claim if not @is_building {
+    (every trick in @set_aside.worn { @lie.has(trick) })
+      and every trick in @set_aside.waiting { @lie.has(trick) }
+  }
 
 pub fn Act.new(series: Series) -> Act {
-  claim result.series == series and result.worn.is_empty()
+  claim result.series == series and result.worn.is_empty() and result.lie == Lie {}
 
   Act { series }
 }
@@ -46,7 +62,7 @@ pub fn Act.chart(self) -> Chart {
   }
 
   // With all of a combination's tricks on, in whatever order, it's the very chart that he scored.
-  claim if @rehearsal is some(found) {
+  claim if not @is_building and @rehearsal is some(found) {
     every attempt in found.tried {
       if are_same(@worn, attempt.tricks) {
         result == chart.plot(@series, found.crop, attempt.tricks)
@@ -75,7 +91,7 @@ pub fn Act.chart(self) -> Chart {
   claim result.is_inflated == @worn.has(:inflate) and result.axis.is_flipped == @worn.has(:flip)
   claim result.axis.base == 0 or @worn.has(:flip) or @worn.has(:shorten) or @worn.has(:stretch)
 
-  proof if @rehearsal is some(found) {
+  proof if not @is_building and @rehearsal is some(found) {
     prove every attempt in found.tried {
       if are_same(@worn, attempt.tricks) {
         chart.plot(@series, found.crop, @worn) == chart.plot(@series, found.crop, attempt.tricks)
@@ -87,8 +103,19 @@ pub fn Act.chart(self) -> Chart {
     }
   }
 
-  chart.plot(@series, @rehearsal?.crop else chart.uncropped(@series), @worn)
+  chart.plot(@series, @crop(), @worn, axis_start: @axis_start())
 }
+
+fn Act.crop(self) -> Crop {
+  (if @is_building { @lie.crop } else { @rehearsal?.crop }) else chart.uncropped(@series)
+}
+
+fn Act.axis_start(self) -> Figure? {
+  if @is_building { @lie.axis_start } else { none }
+}
+
+// The students' tricks that are on, resting or not, and their settings.
+pub fn Act.lie_on_show(self) -> Lie { @lie.only(@worn) }
 
 pub fn Act.gauge(self) -> Gauge {
   claim (result == :spread) == (@rehearsal is some(found) and found.pitch == :steady)
@@ -152,10 +179,54 @@ pub fn Act.begin(edit self, plan: [Trick]) {
   claim @worn.is_empty() and @plan == plan and @waiting == plan
   claim @rehearsal == old @rehearsal
 
+  if @is_building { @set_aside = SetAside { waiting: @waiting, worn: @worn } }
+  @is_building = false
   @plan = plan
   @waiting = plan
   @worn = []
   @beat = :opening
+}
+
+// Goes back to the honest chart, with no claim picked. Only the students' lie is kept.
+pub fn Act.start_over(edit self) {
+  @begin([])
+  @rehearsal = none
+}
+
+// Stops his show, and brings back the students' lie as they left it.
+pub fn Act.build(edit self) {
+  if @is_building or @rehearsal is none { return }
+  @is_building = true
+  @plan = @lie.tricks()
+  @waiting = @set_aside.waiting
+  @worn = @set_aside.worn
+  @beat = :opening
+}
+
+// Crops their chart to the records from position `first` to position `last`, or else says why not.
+pub fn Act.crop_to(edit self, first: Size, last: Size) -> CropRefusal? {
+  if crop_refusal(@series, first, last) is some(refusal) { return refusal }
+  @change(Lie { ..@lie, crop: Crop { from: first, to: last + 1 } }, :crop)
+  none
+}
+
+pub fn Act.start_axis_at(edit self, start: Figure) {
+  @change(Lie { ..@lie, axis_start: start }, if start > 0 { :shorten } else { :stretch })
+}
+
+pub fn Act.add(edit self, trick: Trick) { @change(@lie.plus(trick), trick) }
+
+// Puts `trick` on with its new setting, and takes off any trick that the lie no longer has.
+fn Act.change(edit self, changed: Lie, trick: Trick) {
+  require changed.suits(@series)
+
+  if not @is_building { return }
+  @lie = changed
+  @plan = changed.tricks()
+  @waiting.retain(other => other != trick and changed.has(other))
+  @worn.retain(other => other != trick and changed.has(other))
+  if changed.has(trick) { @worn.push(trick) }
+  @beat = if changed.has(trick) { :played(trick) } else { :pulled(trick) }
 }
 
 pub fn Act.play_next(edit self) {
@@ -231,13 +302,12 @@ pub proof fn putting_a_trick_back_undoes_pulling_it_off(act: Act, trick: Trick) 
   require act.worn.has(trick) and not act.waiting.has(trick)
   claim pulled_and_put_back(act, trick).chart() == act.chart()
 
-  spec crop = act.rehearsal?.crop else chart.uncropped(act.series)
   chart.the_order_of_tricks_makes_no_difference(
     act.series,
-    crop,
+    act.crop(),
     pulled_and_put_back(act, trick).worn,
     act.worn,
-    none,
+    act.axis_start(),
   )
 }
 

@@ -31,6 +31,16 @@ pub fn Lie.tricks(self) -> List<Trick> {
   Trick.all.filter(trick => @has(trick))
 }
 
+// Adds a trick that needs no setting. The others are added by giving them one.
+pub fn Lie.plus(self, trick: Trick) -> Lie {
+  match trick {
+    :total => Lie { ..self, is_totaled: true }
+    :flip => Lie { ..self, is_flipped: true }
+    :inflate => Lie { ..self, is_inflated: true }
+    :crop | :shorten | :stretch => self
+  }
+}
+
 // The lie without any other tricks, or their settings.
 pub fn Lie.only(self, kept: [Trick]) -> Lie {
   claim every trick: Trick { result.has(trick) == (@has(trick) and kept.has(trick)) }
