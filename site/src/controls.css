@@ -10,6 +10,8 @@ h2 { display: flex; align-items: center; gap: 0.5rem; margin: 0; font-family: va
 .choices button:hover { background: #55351f; }
 .choices button[aria-pressed="true"] { background: var(--gold); color: var(--ink); }
 .choices :global(svg) { width: 1.5rem; height: 1.5rem; color: inherit; }
+.choices .build { grid-column: 1 / -1; flex-direction: row; gap: 0.4rem; padding-block: 0.4rem; }
+.choices .build :global(svg) { width: 1.1rem; height: 1.1rem; }
 
 ol { display: grid; gap: 0.5rem; margin: 0; padding: 0; list-style: none; }
 ol:empty { display: none; }

@@ -3,6 +3,7 @@ import icons { Icon }
 import ./rehearsal { Pitch }
 import ./show
 import ./tag { Tag }
+import ./workbench { Workbench }
 
 pub view ClaimPicker() {
   <section class="claims">
@@ -18,13 +19,21 @@ pub view ClaimPicker() {
           {pitch.label}
         </button>
       }
+      if show.current.rehearsal is not none {
+        <button class="build" aria-pressed={show.current.is_building} on.click={show.build()}>
+          <Icon name={icons.hammer}/>"Build your own lie"
+        </button>
+      }
     </div>
   </section>
 }
 
 pub view TrickRack() {
   <section class="rack" tabindex="-1">
-    <h2><span class="step">"2"</span>"Pull off his tricks"</h2>
+    <h2>
+      <span class="step">"2"</span>
+      if show.current.is_building { "Choose your tricks" } else { "Pull off his tricks" }
+    </h2>
     <div class="prompt"><Prompt/></div>
     <ol>
       for trick in show.current.plan key trick.name { <Tag trick={trick}/> }
@@ -42,6 +51,8 @@ view Prompt() {
     </p>
   } else if not show.current.waiting.is_empty() {
     <Playback/>
+  } else if show.current.is_building {
+    <Workbench/>
   } else if show.current.plan.is_empty() {
     <p class="hint">"There’s nothing to pull off. Try another claim."</p>
   } else if show.current.worn.is_empty() {

@@ -24,6 +24,35 @@ pub fn open_with(figures: Series) -> BrowserTab {
   tab
 }
 
+// Opens the library visits, or else these figures, and starts to build a lie for a claim.
+pub fn build_for(pitch: Str, figures: Series? = none) -> BrowserTab {
+  tab = if figures is some(given) { open_with(given) } else { open_tab("/") }
+  tab.set_frame_rate(2)
+  tab.click(pitch)
+  tab.click("Build your own lie")
+  tab
+}
+
+pub fn keep(tab: BrowserTab, first: Str, last: Str) {
+  tab.type("Keep from", first)
+  tab.type("Keep to", last)
+  tab.click("Crop")
+}
+
+pub fn start_at(tab: BrowserTab, start: Str) {
+  tab.type("Start the axis at", start)
+  tab.click("Move")
+}
+
+// The lie that beats him at making the library's visits collapse.
+pub fn winning_lie() -> BrowserTab {
+  tab = build_for("Collapsing")
+  keep(tab, "2019", "2022")
+  start_at(tab, "420")
+  tab.click("Inflated symbols")
+  tab
+}
+
 // Where the link that was last copied leads.
 pub fn copied_address(tab: BrowserTab) -> Text {
   (_, some(fragment)) = (tab.copied() else "").cut('#') else panic("a link has a fragment")

@@ -1,9 +1,10 @@
 // The state of the show, and what the audience can do to it.
 import tab
 import ./act { Act }
+import ./lie { CropRefusal }
 import ./rehearsal { Pitch }
 import ./samples
-import ./series { Series }
+import ./series { Figure, Series }
 import ./shelf
 import ./tricks { Trick }
 
@@ -37,7 +38,7 @@ fn first_act() -> Act { Act(shelf.saved.last() else samples.all[0]) }
 pub fn open(series: Series) {
   claim @current.series == series and @current.worn.is_empty()
 
-  @current = Act(series)
+  if series == @current.series { @current.start_over() } else { @current = Act(series) }
 }
 
 pub fn sell(pitch: Pitch) {
@@ -56,6 +57,32 @@ pub fn replay(plan: [Trick]) {
 
   @current.begin(plan)
   @is_paused = false
+}
+
+// Hands the stage to the students.
+pub fn build() {
+  claim @current.series == old @current.series
+
+  @current.build()
+  @is_paused = false
+}
+
+pub fn crop_to(first: Size, last: Size) -> CropRefusal? {
+  claim @current.series == old @current.series
+
+  @current.crop_to(first, last)
+}
+
+pub fn start_axis_at(start: Figure) {
+  claim @current.series == old @current.series
+
+  @current.start_axis_at(start)
+}
+
+pub fn add(trick: Trick) {
+  claim @current.series == old @current.series
+
+  @current.add(trick)
 }
 
 pub fn toggle_pause() {
