@@ -1,11 +1,11 @@
 // One performance: the tricks that the puppet or the students mean to play, and those that are on
 // the chart now.
-import ./chart { Chart, Crop, is_honest }
+import ./chart { Chart, Crop, Mark, is_honest }
 import ./lie { CropRefusal, Lie, crop_refusal }
-import ./measure { Gauge, Tenths }
+import ./measure { Effect, Gauge, Tenths }
 import ./rehearsal { Pitch, Rehearsal, is_no_weaker, rehearse }
 import ./series { Figure, Series }
-import ./tricks { Trick, are_same }
+import ./tricks { Trick, are_same, moves_the_start }
 
 // The latest thing to happen, which is what the puppet talks about.
 pub type Beat = opening | played(Trick) | pulled(Trick)
@@ -116,6 +116,22 @@ fn Act.axis_start(self) -> Figure? {
 
 // The students' tricks that are on, resting or not, and their settings.
 pub fn Act.lie_on_show(self) -> Lie { @lie.only(@worn) }
+
+// If the students' axis is resting, this is the lowest mark, which is in its way.
+pub fn Act.mark_in_the_way(self) -> Mark? {
+  if not @is_building or not moves_the_start(@worn) { return none }
+  lowest = @chart().marks.min_by(mark => mark.plotted.units) else panic("a chart has a mark")
+  if lowest.plotted > @lie.axis_start { none } else { lowest }
+}
+
+// What a shortened or stretched axis does to the chart, with the other tricks as they are.
+pub fn Act.axis_effect(self) -> Effect {
+  measure.effect(measure.impression(@chart_with_usual_start()), measure.impression(@chart()))
+}
+
+fn Act.chart_with_usual_start(self) -> Chart {
+  chart.plot(@series, @crop(), @worn.filter(trick => trick != :shorten and trick != :stretch))
+}
 
 pub fn Act.gauge(self) -> Gauge {
   claim (result == :spread) == (@rehearsal is some(found) and found.pitch == :steady)

@@ -32,6 +32,17 @@ pub fn Impression.apparent(self, gauge: Gauge) -> Tenths {
   }
 }
 
+// What a trick does to the differences between marks.
+pub type Effect = bigger | smaller | unclear
+
+// A start below negative figures can magnify them, or magnify the change and flatten the spread. So
+// it takes both readings to say that differences look bigger or smaller.
+pub fn effect(before: Impression, after: Impression) -> Effect {
+  grows = after.change.abs() > before.change.abs() or after.spread > before.spread
+  shrinks = after.change.abs() < before.change.abs() or after.spread < before.spread
+  if grows == shrinks { :unclear } else if grows { :bigger } else { :smaller }
+}
+
 // The change from the first entered figure to the last.
 fn real_change(series: Series) -> Tenths {
   claim never panics

@@ -1,5 +1,7 @@
 // A trick's tag, which says what the trick does and has a cord to pull it off by.
-import ./chart { Chart }
+import ./act { Act }
+import ./chart { Chart, Mark }
+import ./measure { Effect }
 import ./script
 import ./series { Amount, Record, amount_text }
 import ./show
@@ -16,7 +18,7 @@ pub view Tag(trick: Trick) {
     <li class="tag worn">
       <Cord trick={trick}/>
       <h3>{trick.title}</h3>
-      <p>{explanation(trick, show.chart)}</p>
+      <p>{explanation(trick, show.current, show.chart)}</p>
       if trick == :crop {
         <HiddenRecords lead="It hides" records={show.chart.hidden}/>
       }
@@ -29,20 +31,38 @@ pub view Tag(trick: Trick) {
   }
 }
 
-fn explanation(trick: Trick, chart: Chart) -> Text {
+fn explanation(trick: Trick, act: Act, chart: Chart) -> Text {
   low = amount_text(Amount.units(chart.axis.low))
   high = amount_text(Amount.units(chart.axis.high))
   match trick {
     :crop => "Shows only {script.dates_shown(chart)}."
     :total => "Adds each figure to those shown before it."
     :flip => "Puts {high} at the bottom, so bigger figures look smaller. It hides no records."
+    :shorten | :stretch if act.mark_in_the_way() is some(mark) => why_it_rests(act, mark)
     :shorten if not chart.axis.is_shortened() =>
       "Does nothing just now, since a figure is too low to cut the axis under it."
-    :shorten => "Starts at {low} instead of 0, so differences look bigger. It hides no records."
-    :stretch => "Starts at {low} instead of 0, so differences look smaller. It hides no records."
+    :shorten | :stretch =>
+      "Starts at {low} instead of 0{promise(act.axis_effect())}. It hides no records."
     :inflate =>
       "Balloons grow wider as well as taller, and your eye judges their area. It hides no records."
   }
+}
+
+table promise(effect: Effect) -> Str {
+  :bigger  => ", so differences look bigger"
+  :smaller => ", so differences look smaller"
+  :unclear => ""
+}
+
+fn why_it_rests(act: Act, lowest: Mark) -> Text {
+  name = if act.worn.has(:total) {
+    "the total at {lowest.record.label}"
+  } else {
+    lowest.record.label
+  }
+
+  start = amount_text(act.lie.axis_start)
+  "Resting, since {name} is {amount_text(lowest.plotted)}. It wakes when every mark is above {start}."
 }
 
 view HiddenRecords(lead: Str, records: [Record]) {

@@ -1,5 +1,10 @@
 import test_tabs { BrowserTab, css, open_tab, wait }
-import ./reading { cells, heights, nose_growth, number_in, outlines, readings }
+import ./helpers { yearly }
+import ./reading {
+  build_for, cells, darker_marks, heights, keep, nose_growth, number_in, outlines, readings,
+  start_at, winning_lie,
+}
+import ./samples
 
 with test_tabs
 
@@ -128,4 +133,70 @@ test "an axis that's both upside down and shortened has each end named on the ri
 
   // The baseline is lower on the screen than the gridline for the smallest value.
   expect number_in(tab, ".baseline", "y1") > number_in(tab, ".tick:first-of-type line", "y1")
+}
+
+fn axis_tag(tab: BrowserTab) -> Text {
+  lines = tab.texts(css(".worn p"))
+    .filter(line => line.starts_with("Starts") or line.starts_with("Resting"))
+  lines.join(" ")
+}
+
+test "their axis rests while a mark is at or below its start, and wakes by itself" {
+  tab = winning_lie()
+  expect axis_tag(tab)
+    == "Starts at 420 instead of 0, so differences look bigger. It hides no records."
+  tab.click("Pull off Cropped dates")
+  expect axis_tag(tab) == "Resting, since 2015 is 400. It wakes when every mark is above 420."
+  tab.click("Put back Cropped dates")
+  expect axis_tag(tab).starts_with("Starts at 420 ")
+
+  start_at(tab, "425")
+  wait(3s)
+  expect axis_tag(tab) == "Resting, since 2022 is 425. It wakes when every mark is above 425."
+  expect readings(tab) == ["+25%", "−18.9%", "43.9"] and tab.count(css(".suspect")) == 0
+}
+
+test "it's the running totals that have to clear their axis's start" {
+  tab = build_for("Soaring")
+  keep(tab, "2019", "2022")
+  tab.click("Running total")
+  start_at(tab, "450")
+  wait(3s)
+  expect tab.texts(css(".value")) == ["472", "930", "1,371", "1,796"]
+  expect tab.texts(css(".tag:nth-child(2) li")) == ["2020: 458", "2021: 441", "2022: 425"]
+  expect readings(tab) == ["+25%", "+6,018.2%", "5,993.2"]
+
+  tab.click("Pull off Running total")
+  expect axis_tag(tab).starts_with("Resting, since 2022 is 425.")
+  expect readings(tab) == ["+25%", "−10%", "35"]
+  tab.click("Put back Running total")
+  start_at(tab, "472")
+  expect axis_tag(tab).starts_with("Resting, since the total at 2019 is 472.")
+}
+
+test "a stretched axis has to start below the losses too" {
+  tab = build_for("Holding steady", figures: samples.all[3])
+  start_at(tab, "-100")
+  expect axis_tag(tab) == "Resting, since 2022 is −180. It wakes when every mark is above −100."
+  expect readings(tab) == ["133.3%", "133.3%", "0"]
+
+  start_at(tab, "-7000")
+  wait(3s)
+  expect axis_tag(tab).starts_with("Starts at −7,000 instead of 0, so differences look smaller.")
+  expect readings(tab) == ["133.3%", "9.5%", "123.8"] and darker_marks(tab) == [1, 4]
+}
+
+test "a tag says what the axis really does, which for negative figures may be to magnify them" {
+  tab = build_for("Soaring", figures: yearly([-5, -3]))
+  start_at(tab, "-6")
+  expect readings(tab) == ["+40%", "+200%", "160"]
+    and tab.texts(css(".tag h3")) == ["Stretched axis"]
+  expect axis_tag(tab).starts_with("Starts at −6 instead of 0, so differences look bigger.")
+}
+
+test "a tag promises nothing if the readings disagree, or stay as they were" {
+  (figures, start) = each((yearly([-100, 50]), "−101"), (yearly([7, 7]), "5"))
+  tab = build_for("Soaring", figures: figures)
+  start_at(tab, start)
+  expect axis_tag(tab) == "Starts at {start} instead of 0. It hides no records."
 }
