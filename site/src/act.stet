@@ -3,7 +3,7 @@
 import ./chart { Chart, Crop, Mark, is_honest }
 import ./lie { CropRefusal, Lie, crop_refusal }
 import ./measure { Effect, Gauge, Tenths }
-import ./rehearsal { Pitch, Rehearsal, is_no_weaker, rehearse }
+import ./rehearsal { Pitch, Rehearsal, Verdict, is_no_weaker, rehearse }
 import ./series { Figure, Series }
 import ./tricks { Trick, are_same, moves_the_start }
 
@@ -161,6 +161,12 @@ pub fn Act.gap(self) -> Tenths {
 
   proof measure.an_honest_chart_gives_the_real_readings(chart.original(@series), @series)
   measure.gap(@chart(), @series, @gauge())
+}
+
+// There's a verdict only while students build.
+pub fn Act.verdict(self) -> Verdict? {
+  if not @is_building { return none }
+  @rehearsal.map(found => found.judge(measure.impression(@chart())))
 }
 
 // The marks that are drawn darker, as indexes into the chart's marks.

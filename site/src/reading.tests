@@ -62,6 +62,8 @@ pub fn copied_address(tab: BrowserTab) -> Text {
 // The real reading, the apparent one and the gap between them.
 pub fn readings(tab: BrowserTab) -> List<Text> { tab.texts(css(".reading")) }
 
+pub fn verdict(tab: BrowserTab) -> Text { tab.texts(css(".scores")).join("") }
+
 // How far past the ruler's zero the nose reaches.
 pub fn nose_growth(tab: BrowserTab) -> F64 {
   number_in(tab, ".nose-tip", "x1") - number_in(tab, ".ruler line:first-of-type", "x1")

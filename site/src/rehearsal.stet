@@ -111,6 +111,21 @@ pub fn Rehearsal.ranked(self) -> List<Attempt> {
   @tried.sorted_by(attempt => rank(attempt, @pitch))
 }
 
+pub type Standing = beats | ties | loses
+
+// How the students' chart does, with its score and that of his pick.
+pub data Verdict { is_convincing: Bool, standing: Standing, theirs: Tenths, his: Tenths }
+
+pub fn Rehearsal.judge(self, seen: Impression) -> Verdict {
+  (theirs, his) = (@pitch.strength(seen), @pitch.strength(@best.seen))
+  Verdict {
+    is_convincing: @pitch.is_sold_by(seen),
+    standing: if theirs > his { :beats } else if theirs == his { :ties } else { :loses },
+    theirs: seen.apparent(@pitch.gauge),
+    his: @best.seen.apparent(@pitch.gauge),
+  }
+}
+
 fn strongest(tried: [Attempt], pitch: Pitch) -> Attempt {
   tried.min_by(attempt => rank(attempt, pitch)) else panic("he always tries the honest chart")
 }

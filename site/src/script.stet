@@ -2,7 +2,7 @@
 import ./act { Act }
 import ./chart { Chart }
 import ./measure
-import ./rehearsal { Rehearsal }
+import ./rehearsal { Rehearsal, Standing, Verdict }
 import ./tricks { Trick }
 
 table boast(trick: Trick) -> Str {
@@ -23,7 +23,17 @@ table protest(trick: Trick) -> Str {
   :inflate => "Pop. There go my beautiful balloons."
 }
 
+table retort(standing: Standing, is_convincing: Bool) -> Str {
+  :beats | true => "Out-lied on my own stage! Who’s been pulling your strings?"
+  :beats | false => "Better than mine, I admit. But it still wouldn’t fool anyone."
+  :ties | true => "A dead heat! You must have been reading my notebook."
+  :ties | false => "A tie, and neither of us is fooling anyone."
+  :loses | true => "Not bad, for a beginner. They’d believe it, but mine’s the bigger whopper."
+  :loses | false => "You call that a lie? It wouldn’t fool a cricket."
+}
+
 pub fn speech(act: Act) -> Text {
+  if act.verdict() is some(verdict) { return heckle(act, verdict) }
   found = act.rehearsal
     else return "An honest chart. How dull! Pick a claim, and I’ll sell it without changing a number."
   match act.beat {
@@ -34,6 +44,25 @@ pub fn speech(act: Act) -> Text {
       "All right, all right. That’s your chart, just as you gave it to me."
     :pulled(trick) => protest(trick)
   }
+}
+
+// What he says while students build.
+fn heckle(act: Act, verdict: Verdict) -> Text {
+  if act.worn.is_empty() {
+    return if not act.waiting.is_empty() {
+      "Somebody else’s lie, on my stage? This had better be good."
+    } else if act.beat == :opening {
+      "So you think you can out-lie me? Go on, then. The strings are yours."
+    } else {
+      "Back to the honest chart. Lost your nerve?"
+    }
+  }
+
+  if act.beat is :played(:shorten | :stretch) and act.mark_in_the_way() is not none {
+    return "Tut, tut. An axis has to start below every mark. Even I know that."
+  }
+
+  retort(verdict.standing, verdict.is_convincing)
 }
 
 fn opening_line(act: Act, found: Rehearsal) -> Text {

@@ -41,6 +41,10 @@ dd { margin: 0; color: #cdb9a2; font-size: 0.8rem; }
 .lying .apparent .reading { color: #ff8d80; }
 .gap .reading { color: var(--gold); }
 
+.scores { margin: 0; padding: 0.35rem 0.7rem; background: var(--paper); color: var(--ink); font-size: 1.05rem; line-height: 1.4; text-align: center; font-variant-numeric: tabular-nums; overflow-wrap: anywhere; }
+.scores strong { color: inherit; font-weight: 700; }
+.scores.beats { background: var(--gold); }
+
 @media (max-width: 640px) {
   .scene { padding: 42cqw 2cqw 2cqw; }
   .speech { top: 22cqw; left: 24cqw; max-width: 74cqw; padding: 2cqw 3cqw; font-size: 3.8cqw; }

@@ -3,6 +3,7 @@ import ./measure { tenths_text }
 import ./motion
 import ./picture { Picture, Thumbnail }
 import ./puppet { Mood, Puppet }
+import ./rehearsal { Standing, Verdict }
 import ./script
 import ./show
 
@@ -21,8 +22,11 @@ fn picture_size(screen_width: Int) -> (F64, F64) {
   if screen_width <= 1200 { (520.0, 270.0) } else { (680.0, 300.0) }
 }
 
+live verdict = show.current.verdict()
+
 live mood: Mood = match show.current.beat {
   _ if show.current.worn.is_empty() => :honest
+  _ if @verdict is some(given) => if given.standing == :loses { :sly } else { :caught }
   :pulled(_) => :caught
   else => :sly
 }
@@ -43,6 +47,9 @@ pub view Stage() {
       </div>
     </div>
     <Measurements/>
+    <div role="status">
+      if @verdict is some(given) { <Scores verdict={given}/> }
+    </div>
   </section>
 }
 
@@ -90,4 +97,23 @@ view Measurements() {
       <dd>"percentage points between them"</dd>
     </div>
   </dl>
+}
+
+table comparison(standing: Standing) -> Str {
+  :beats => "beats"
+  :ties  => "ties with"
+  :loses => "loses to"
+}
+
+view Scores(verdict: Verdict) {
+  gauge = show.current.gauge()
+
+  <p class="scores {verdict.standing.name}">
+    <strong>
+      if verdict.is_convincing { "Convincing." } else { "Not convincing." }
+    </strong>
+    " Your {gauge.reading_text(verdict.theirs)} "
+    <strong>{comparison(verdict.standing)}</strong>
+    " his {gauge.reading_text(verdict.his)}."
+  </p>
 }

@@ -1,10 +1,15 @@
 import test_tabs { BrowserTab, css, open_tab, wait }
-import ./helpers { SmallFigures, small_series, yearly }
+import ./helpers { Small, SmallFigures, small_series, yearly }
 import ./ink { ink_of, shows_change, shows_variation }
 import ./nose
-import ./reading { cells, darker_marks, nose_growth, open_with, outlines, readings }
+import ./reading {
+  build_for, cells, darker_marks, keep, nose_growth, open_with, outlines, readings, start_at,
+  verdict, winning_lie,
+}
 import ./rehearsal { Pitch }
+import ./samples
 import ./series { Figure, max_records }
+import ./tricks { Trick }
 
 with test_tabs
 
@@ -163,4 +168,86 @@ test "long dates that differ only in the middle can be told apart on the chart" 
   tab.paste("Records", "January 10, 2026\t4\nJanuary 20, 2026\t5\nJanuary 30, 2026\t6")
   tab.click("Draw the chart")
   expect tab.texts(css(".date")) == ["January 10,…", "January 20,…", "January 30,…"]
+}
+
+test "the verdict and his reaction follow their lie, and his notebook doesn't" {
+  tab = build_for("Collapsing")
+  notebook = tab.texts(css(".notebook"))
+  expect verdict(tab) == "Not convincing. Your +25% loses to his −96.9%."
+  expect tab.has_text(css(".speech"), "The strings are yours")
+  keep(tab, "2019", "2022")
+  expect verdict(tab) == "Not convincing. Your −10% loses to his −96.9%."
+  start_at(tab, "420")
+  expect verdict(tab) == "Convincing. Your −90.4% loses to his −96.9%."
+  expect tab.has_text(css(".speech"), "Not bad") and tab.count(css(".mood-sly")) == 1
+  tab.click("Inflated symbols")
+  expect verdict(tab) == "Convincing. Your −99.1% beats his −96.9%."
+  expect tab.has_text(css(".speech"), "Out-lied") and tab.count(css(".mood-caught")) == 1
+  start_at(tab, "415")
+  expect verdict(tab) == "Convincing. Your −96.9% ties with his −96.9%."
+  expect readings(tab)[2] == "121.9" and tab.has_text(css(".speech"), "A dead heat")
+  start_at(tab, "425")
+  expect verdict(tab) == "Not convincing. Your −18.9% loses to his −96.9%."
+  expect tab.has_text(css(".speech"), "Tut, tut") and tab.texts(css(".notebook")) == notebook
+}
+
+test "scores that round alike tie, however many tricks each took" {
+  tab = winning_lie()
+  start_at(tab, "415.01")
+  expect verdict(tab) == "Convincing. Your −96.9% ties with his −96.9%."
+
+  flat = build_for("Holding steady", figures: yearly([5, 5, 5, 5]))
+  flat.click("Inflated symbols")
+  expect verdict(flat) == "Convincing. Your 0% ties with his 0%."
+}
+
+test "their lie is judged by the current claim, and only while they build" {
+  tab = winning_lie()
+  tab.click("Soaring")
+  expect verdict(tab) == ""
+  tab.click("Build your own lie")
+  expect verdict(tab) == "Not convincing. Your −99.1% loses to his +67,968.8%."
+  for switch in ["Inflated symbols", "Running total"] { tab.click(switch) }
+  start_at(tab, "450")
+  expect verdict(tab) == "Convincing. Your +6,018.2% loses to his +67,968.8%."
+}
+
+test "for holding steady, the lower score wins" {
+  tab = build_for("Holding steady", figures: samples.all[3])
+  start_at(tab, "-7000")
+  expect verdict(tab) == "Convincing. Your 9.5% loses to his 3.4%."
+  keep(tab, "2024", "2026")
+  expect verdict(tab) == "Convincing. Your 2.9% beats his 3.4%."
+  expect readings(tab) == ["133.3%", "2.9%", "130.4"]
+}
+
+test "the drawing, the readings, the verdict and the notebook agree on any lie" (
+  numbers: SmallFigures,
+  pitch: Pitch,
+  start: Small,
+  played: List<Trick>,
+) {
+  set_time_limit(120s)
+  figures = small_series(numbers)
+  tab = build_for(pitch.label, figures: figures)
+  start_at(tab, "{start - 1}")
+  if played.has(:crop) and numbers.size > 3 { keep(tab, "2002", "{2000 + numbers.size}") }
+  for trick in [Trick.total, :flip, :inflate] {
+    if played.has(trick) { tab.click(trick.title) }
+  }
+
+  wait(3s)
+  expect_stage_to_agree_with_readings(tab)
+
+  (theirs, his) = (readings(tab)[1], cells(tab, "notebook", 2)[0])
+  (sign, enough) = match pitch {
+    :soaring => (1.0, 50.0)
+    :collapsing => (-1.0, 50.0)
+    :steady => (-1.0, -10.0)
+  }
+
+  lead = sign * (number(theirs) - number(his))
+  standing = if lead > 0.0 { "beats" } else if lead < 0.0 { "loses to" } else { "ties with" }
+  opening = if sign * number(theirs) >= enough { "Convincing" } else { "Not convincing" }
+  expect verdict(tab) == "{opening}. Your {theirs} {standing} his {his}."
 }
