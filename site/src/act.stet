@@ -225,6 +225,16 @@ pub fn Act.build(edit self) {
   @beat = :opening
 }
 
+// Replaces the students' lie with one from a link, whose tricks are all waiting to be played.
+pub fn Act.take_up(edit self, linked: Lie) {
+  require linked.suits(@series)
+
+  @begin([])
+  @lie = linked
+  @set_aside = SetAside { waiting: linked.tricks() }
+  @build()
+}
+
 // Crops their chart to the records from position `first` to position `last`, or else says why not.
 pub fn Act.crop_to(edit self, first: Size, last: Size) -> CropRefusal? {
   if crop_refusal(@series, first, last) is some(refusal) { return refusal }

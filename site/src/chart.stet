@@ -1,11 +1,13 @@
 // Works out a chart from a series and a list of tricks. Every chart is made afresh from the series,
 // and never from another chart, so a trick that's removed can't leave anything behind.
+import json { Json }
 import ./axis { Axis }
 import ./series { Amount, Figure, Record, Series, largest_figure, largest_total, max_records }
 import ./tricks { Trick, are_same }
 
 // The records that cropping keeps, from position `from` up to but not including `to`.
 pub data Crop { from: Size, to: Size } where from < to
+pub Crop is Json
 
 // A record that's on the chart. `plotted` is its own value, or else the running total up to it.
 pub data Mark { record: Record, plotted: Amount }

@@ -1,4 +1,5 @@
 // A lie that students build: their tricks and settings, and the limits on what they can choose.
+import json { Json }
 import ./chart { Chart, Crop }
 import ./rehearsal { is_allowed }
 import ./series { Figure, Series }
@@ -12,6 +13,8 @@ pub data Lie {
   is_flipped: Bool = false,
   is_inflated: Bool = false,
 }
+
+pub Lie is Json
 
 pub fn Lie.has(self, trick: Trick) -> Bool {
   match trick {

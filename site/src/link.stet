@@ -5,18 +5,29 @@ import codec
 import json { Json }
 import router
 import widgets/toasts
+import ./lie { Lie }
 import ./rehearsal { Pitch }
 import ./series { Series }
 import ./show
 
-data Lesson { series: Series, pitch: Pitch? }
+// There's a lie if the link was copied while students were building, even with no trick on.
+data Lesson { series: Series, pitch: Pitch?, lie: Lie? = none }
 Lesson is Json
 
-live lesson = Lesson { series: show.current.series, pitch: show.current.rehearsal?.pitch }
+live lesson = Lesson {
+  series: show.current.series,
+  pitch: show.current.rehearsal?.pitch,
+  lie: if show.current.is_building { show.current.lie_on_show() } else { none },
+}
 
 fn decode(fragment: Str) -> Lesson? {
   bytes = try codec.from_base64(fragment)
-  json.try_decode<Lesson>(try bytes.utf8())
+  linked = try json.try_decode<Lesson>(try bytes.utf8())
+  if linked.lie is some(lie) and (linked.pitch is none or not lie.suits(linked.series)) {
+    return none
+  }
+
+  linked
 }
 
 task follow_link {
@@ -30,6 +41,7 @@ task follow_link {
 
   show.open(linked.series)
   if linked.pitch is some(pitch) { show.sell(pitch) }
+  if linked.lie is some(lie) { show.take_up(lie) }
 }
 
 // Once other figures are on the stage, a reload shouldn't bring the link's back.

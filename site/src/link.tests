@@ -1,6 +1,8 @@
-import test_tabs { BrowserTab, open_tab, wait }
+import test_tabs { BrowserTab, css, open_tab, wait }
 import ./helpers { yearly }
-import ./reading { cells, copied_address, readings }
+import ./reading {
+  build_for, cells, copied_address, keep, outlines, readings, start_at, verdict, winning_lie,
+}
 
 with test_tabs
 
@@ -56,4 +58,111 @@ test "a link that was cut short says so" {
   student = open_tab(copied_link(open_tab("/")).first_bytes(50), browser: "phone")
   expect student.is_visible("That link is damaged. Ask for it again.")
   expect student.is_visible("Library visits")
+}
+
+fn link_to_lie(tab: BrowserTab) -> Text {
+  tab.click("Copy link")
+  copied_address(tab)
+}
+
+fn open_elsewhere(address: Str) -> BrowserTab {
+  tab = open_tab(address, browser: "phone")
+  tab.set_frame_rate(2)
+  tab
+}
+
+test "a link plays the tricks that were on in his order, and leaves them ready to change" {
+  author = build_for("Collapsing")
+  author.click("Inflated symbols")
+  start_at(author, "420")
+  keep(author, "2018", "2022")
+  author.click("Running total")
+  author.click("Pull off Running total")
+
+  rival = open_elsewhere(link_to_lie(author))
+  titles: List<Text> = ["Cropped dates", "Shortened axis", "Inflated symbols"]
+  for played in 0..=3 {
+    expect rival.texts(css(".tag h3")) == titles[..played]
+    wait(3.5s)
+  }
+
+  expect readings(rival) == ["+25%", "−98%", "123"] and outlines(rival) == outlines(author)
+  expect verdict(rival) == "Convincing. Your −98% beats his −96.9%."
+  expect rival.stored(:local, "shelf") is none and rival.value("Start the axis at") == "420"
+
+  keep(rival, "2019", "2022")
+  rival.click("Pull off Inflated symbols")
+  expect readings(rival)[1] == "−90.4%"
+}
+
+test "a link carries a resting axis, but not the setting of a trick that's off" {
+  author = winning_lie()
+  author.click("Pull off Cropped dates")
+  rival = open_elsewhere(link_to_lie(author))
+  wait(10s)
+  expect rival.texts(css(".tag h3")) == ["Shortened axis", "Inflated symbols"]
+  expect rival.has_text(css(".rack"), "Resting") and outlines(rival) == outlines(author)
+  keep(rival, "2019", "2022")
+  expect readings(rival)[1] == "−99.1%"
+}
+
+test "a link is to their chart while they build, however honest, and otherwise to his show" {
+  is_building = each(true, false)
+  author = if is_building { build_for("Collapsing") } else { winning_lie() }
+  if not is_building { author.click("Collapsing") }
+  rival = open_elsewhere(link_to_lie(author))
+  wait(12s)
+  expect readings(rival)[1] == if is_building { "+25%" } else { "−96.9%" }
+  rival.click("Build your own lie")
+  expect rival.count(css(".tag")) == 0
+}
+
+test "a linked lie replaces theirs, and goes on playing if they leave it and come back" {
+  address = link_to_lie(winning_lie())
+  rival = build_for("Soaring")
+  rival.click("Running total")
+  rival.visit(address)
+  wait(3s)
+  rival.click("Pause")
+  rival.click("Soaring")
+  rival.click("Build your own lie")
+  expect rival.texts(css(".tag h3")) == ["Cropped dates"]
+  wait(10s)
+  expect verdict(rival) == "Not convincing. Your −99.1% loses to his +67,968.8%."
+}
+
+test "a link with a setting that would be refused is damaged" {
+  sent = codec.from_base64(link_to_lie(winning_lie())[2..])?.utf8_lossy() else panic("it's base64")
+  for (setting, altered) in [
+    (`"from":4,"to":8`, `"from":3,"to":6`),
+    (`"from":4,"to":8`, `"from":0,"to":12`),
+    (`"from":4,"to":8`, `"from":8,"to":4`),
+    (`"from":4,"to":8`, `"from":4,"to":13`),
+    (`"from":4`, `"from":-1`),
+    (`"value":472.000`, `"value":0`),
+    ("420.000", "420.0001"),
+    ("420.000", "100000000001"),
+    ("420.000", `"abc"`),
+    (`"pitch":"collapsing",`, ""),
+  ] {
+    rival = open_elsewhere("/#{codec.base64_url(sent.replace(setting, altered))}")
+    expect rival.is_visible("That link is damaged. Ask for it again.")
+    expect not rival.is_visible("Build your own lie")
+    rival.close()
+  }
+}
+
+test "a link from before there were lies still starts his show" {
+  records = `[{"label":"May","value":10.000},{"label":"June","value":8.000}]`
+  sent =
+    "\{\"series\":\{\"title\":\"Cones\",\"unit\":\"\",\"records\":{records}},\"pitch\":\"soaring\"}"
+  student = open_elsewhere("/#{codec.base64_url(sent)}")
+  wait(12s)
+  expect student.is_visible("Cones: soaring!") and verdict(student) == ""
+}
+
+test "any lie that suits its figures is read back from its link" (lie: Lie, pitch: Pitch) {
+  figures = yearly([4, 0, 6, 7, 8, 9])
+  sent = Lesson { series: figures, pitch, lie }
+  expect decode(codec.base64_url(json.encode(sent))) == if lie.suits(figures) { sent } else { none }
 }

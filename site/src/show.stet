@@ -1,7 +1,7 @@
 // The state of the show, and what the audience can do to it.
 import tab
 import ./act { Act }
-import ./lie { CropRefusal }
+import ./lie { CropRefusal, Lie }
 import ./rehearsal { Pitch }
 import ./samples
 import ./series { Figure, Series }
@@ -65,6 +65,13 @@ pub fn build() {
 
   @current.build()
   @is_paused = false
+}
+
+// The lie has to suit the figures that are on the stage.
+pub fn take_up(linked: Lie) {
+  claim @current.series == old @current.series
+
+  @current.take_up(linked)
 }
 
 pub fn crop_to(first: Size, last: Size) -> CropRefusal? {
