@@ -5,6 +5,9 @@ import ./show
 import ./tag { Tag }
 import ./workbench { Workbench }
 
+// Up to this width, app.css puts the panel below the stage.
+const widest_single_column = 960
+
 pub view ClaimPicker() {
   <section class="claims">
     <h2><span class="step">"1"</span>"Pick a claim to sell"</h2>
@@ -29,7 +32,14 @@ pub view ClaimPicker() {
 }
 
 pub view TrickRack() {
-  <section class="rack" tabindex="-1">
+  // A browser centers a low tag that's tabbed to, which can scroll away the stage beside it.
+  fn keep_stage_in_view() {
+    if show.current.is_building and Window.size().0 > widest_single_column {
+      Window.scroll_into_view("stage")
+    }
+  }
+
+  <section class="rack" tabindex="-1" on.keyup={if event.key == "Tab" { keep_stage_in_view() }}>
     <h2>
       <span class="step">"2"</span>
       if show.current.is_building { "Choose your tricks" } else { "Pull off his tricks" }

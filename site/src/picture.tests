@@ -1,6 +1,6 @@
 import test_tabs { css, wait }
 import ./helpers { crowded }
-import ./reading { darker_marks, expect_clear_labels, open_with }
+import ./reading { build_for, darker_marks, expect_clear_labels, open_with, readings, start_at }
 
 with test_tabs
 
@@ -25,4 +25,34 @@ test "dates don't run together, however wide their letters or narrow the screen"
     expect tab.count(css(".date")) >= 4
     expect_clear_labels(tab)
   }
+}
+
+test "their crowded chart labels its darker marks, and no labels overlap" {
+  set_time_limit(120s)
+  tab = build_for("Holding steady", figures: crowded())
+  tab.resize(each(1366, 360), 768)
+  start_at(tab, "-3000")
+  wait(3s)
+  expect readings(tab) == ["76.9%", "6.1%", "70.8"] and darker_marks(tab) == [9, 17]
+  expect tab.texts(css(".value")).filter(text => text != "100") == ["60", "260"]
+  expect_clear_labels(tab)
+
+  for switch in ["Running total", "Inflated symbols"] { tab.click(switch) }
+  wait(3s)
+  values = tab.texts(css(".value"))
+  expect darker_marks(tab) == [0, 35] and values.first() == "100" and values.last() == "3,720"
+  expect_clear_labels(tab)
+}
+
+test "the figures of darker neighbors don't overlap" {
+  set_time_limit(120s)
+  var figures = crowded()
+  figures.records[9].value = 100
+  figures.records[16].value = 60
+  tab = build_for("Holding steady", figures: figures)
+  tab.resize(each(1366, 360), 768)
+  start_at(tab, "-3000")
+  wait(3s)
+  expect tab.texts(css(".value")).filter(text => text != "100") == ["60", "260"]
+  expect_clear_labels(tab)
 }

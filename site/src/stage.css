@@ -45,6 +45,11 @@ dd { margin: 0; color: #cdb9a2; font-size: 0.8rem; }
 .scores strong { color: inherit; font-weight: 700; }
 .scores.beats { background: var(--gold); }
 
+/* The students' controls and tags can run on below the stage, so it follows them down the page. */
+@media (min-width: 961px) {
+  .building { position: sticky; top: 0.5rem; box-shadow: none; }
+}
+
 @media (max-width: 640px) {
   .scene { padding: 42cqw 2cqw 2cqw; }
   .speech { top: 22cqw; left: 24cqw; max-width: 74cqw; padding: 2cqw 3cqw; font-size: 3.8cqw; }

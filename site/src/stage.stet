@@ -36,6 +36,7 @@ pub view Stage() {
     id="stage"
     class="stage"
     class.lying={not show.current.worn.is_empty()}
+    class.building={show.current.is_building}
     aria-label="Stage"
   >
     <div class="scene">

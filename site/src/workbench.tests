@@ -1,4 +1,4 @@
-import test_tabs { css, open_tab, role, wait }
+import test_tabs { BrowserTab, css, open_tab, role, wait }
 import ./helpers { yearly }
 import ./reading {
   build_for, cells, heights, keep, nose_growth, outlines, readings, start_at, winning_lie,
@@ -158,4 +158,63 @@ test "a reload forgets their lie" {
   tab.click("Collapsing")
   tab.click("Build your own lie")
   expect tab.count(css(".tag")) == 0 and tab.stored(:local, "shelf") is none
+}
+
+test "a lie can be built from the keyboard alone" {
+  tab = open_tab("/")
+  tab.set_frame_rate(2)
+  tab.press_in("Collapsing", "enter")
+  for key in ["tab", "tab", "enter", "tab"] { tab.press(key) }
+  expect tab.is_focused("Keep from")
+  for (key, times) in [("down", 4), ("tab", 1), ("up", 4), ("tab", 1), ("enter", 1), ("tab", 1)] {
+    for _ in 0..times { tab.press(key) }
+  }
+
+  expect readings(tab)[1] == "−10%" and tab.is_focused("Start the axis at")
+  tab.type("Start the axis at", "420")
+  for key in ["enter", "tab", "tab", "tab", "tab", "space"] { tab.press(key) }
+  expect readings(tab)[1] == "−99.1%" and tab.is_focused("Inflated symbols")
+}
+
+fn is_in_view(tab: BrowserTab, selector: Str, height: F64) -> Bool {
+  box = tab.bounding_box(css(selector))
+  box.y >= -1.0 and box.y + box.height <= height + 1.0
+}
+
+test "at 1366 by 768, the whole stage stays in view beside every control and cord" {
+  set_time_limit(120s)
+  tab = winning_lie()
+  tab.resize(1366, 768)
+  for switch in ["Running total", "Upside-down axis"] { tab.click(switch) }
+  keep(tab, "2019", "2020")
+  start_at(tab, "abc")
+  expect is_in_view(tab, ".stage", 768.0) and is_in_view(tab, ".workbench", 768.0)
+
+  // There are five cords and two lists of hidden records to tab through.
+  tab.focus("Inflated symbols")
+  for _ in 0..7 {
+    tab.press("tab")
+    expect is_in_view(tab, ":focus", 768.0) and is_in_view(tab, ".stage", 768.0)
+  }
+
+  tab.press("enter")
+  expect tab.is_focused("Put back Inflated symbols") and is_in_view(tab, ".stage", 768.0)
+
+  // A tag that's in view stays where it is when it's reached.
+  before = tab.bounding_box("Pull off Running total")
+  tab.focus("Pull off Running total")
+  expect tab.bounding_box("Pull off Running total") == before
+}
+
+test "on a phone, the controls fit, and a change brings the chart into view" {
+  set_time_limit(120s)
+  var figures = yearly([100_000_000_000, 0.001, 0.002, 0.003, 99_999_999_999.999])
+  figures.records[1].label = "The week beginning on Wednesday 30 September 2026"
+  tab = build_for("Soaring", figures: figures)
+  tab.resize(360, 640)
+  keep(tab, figures.records[1].label, "2005")
+  tab.click("Inflated symbols")
+  start_at(tab, "0.001")
+  wait(2s)
+  expect not tab.overflows_horizontally(css("html")) and is_in_view(tab, "figure", 640.0)
 }
