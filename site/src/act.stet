@@ -3,7 +3,7 @@
 import ./chart { Chart, Crop, Mark, is_honest }
 import ./lie { CropRefusal, Lie, crop_refusal }
 import ./measure { Effect, Gauge, Tenths }
-import ./rehearsal { Pitch, Rehearsal, Verdict, is_no_weaker, rehearse }
+import ./rehearsal { Pitch, Rehearsal, Verdict, is_allowed, is_convincing, is_no_weaker, rehearse }
 import ./series { Figure, Series }
 import ./tricks { Trick, are_same, moves_the_start }
 
@@ -71,6 +71,32 @@ pub fn Act.chart(self) -> Chart {
     }
   }
 
+  // The students' chart depends on nothing but the figures, the tricks that are on and their
+  // settings.
+  claim if @is_building { result == @lie_on_show().chart(@series) }
+  claim if @is_building and @worn.has(:crop) {
+    @lie.crop is some(crop)
+      and is_allowed(crop, @series)
+      and result.hidden == @series.records[..crop.from] + @series.records[crop.to..]
+  }
+
+  // Their axis starts just where they said, if every mark is above that, and otherwise it rests.
+  claim if @is_building and (@worn.has(:shorten) or @worn.has(:stretch)) {
+    if every mark in result.marks { mark.plotted > @lie.axis_start } {
+      result.axis.low == @lie.axis_start.units
+        and (result.axis.is_flipped or result.axis.base == result.axis.low)
+    } else {
+      result == @chart_with_usual_start()
+    }
+  }
+
+  // Whoever is lying, no mark falls off the axis, or loses all of its height unless it plots a
+  // zero.
+  claim every mark in result.marks {
+    result.axis.low <= mark.plotted.units <= result.axis.high
+      and (mark.plotted == 0 or mark.plotted.units != result.axis.base)
+  }
+
   // Each record is drawn or listed as hidden, and a list is empty unless its trick is on.
   claim result.marks.size + result.hidden.size == @series.records.size
   claim every i, mark in result.marks { @series.records.get(result.start + i) == mark.record }
@@ -103,6 +129,27 @@ pub fn Act.chart(self) -> Chart {
     }
   }
 
+  proof if @is_building {
+    spec shown = @lie_on_show()
+    spec crop = shown.crop else chart.uncropped(@series)
+    chart.an_unused_setting_makes_no_difference(
+      @series,
+      @worn,
+      @crop(),
+      crop,
+      @axis_start(),
+      shown.axis_start,
+    )
+    chart.the_order_of_tricks_makes_no_difference(
+      @series,
+      crop,
+      @worn,
+      shown.tricks(),
+      shown.axis_start,
+    )
+    chart.a_resting_axis_makes_no_difference(@series, @crop(), @worn, @lie.axis_start)
+  }
+
   chart.plot(@series, @crop(), @worn, axis_start: @axis_start())
 }
 
@@ -119,6 +166,11 @@ pub fn Act.lie_on_show(self) -> Lie { @lie.only(@worn) }
 
 // If the students' axis is resting, this is the lowest mark, which is in its way.
 pub fn Act.mark_in_the_way(self) -> Mark? {
+  spec is_moved = @is_building and (@worn.has(:shorten) or @worn.has(:stretch))
+  claim (result is not none)
+    == (is_moved and any mark in @chart().marks { mark.plotted <= @lie.axis_start })
+  claim if result is some(mark) { @chart().marks.has(mark) and mark.plotted <= @lie.axis_start }
+
   if not @is_building or not moves_the_start(@worn) { return none }
   lowest = @chart().marks.min_by(mark => mark.plotted.units) else panic("a chart has a mark")
   if lowest.plotted > @lie.axis_start { none } else { lowest }
@@ -165,6 +217,27 @@ pub fn Act.gap(self) -> Tenths {
 
 // There's a verdict only while students build.
 pub fn Act.verdict(self) -> Verdict? {
+  claim never panics
+  claim (result is not none) == @is_building
+
+  // Its scores are the apparent reading and the top one in his notebook, and they alone decide it.
+  claim if result is some(verdict) and @rehearsal is some(found) {
+    (theirs, his) = (verdict.theirs, verdict.his)
+    theirs == @apparent()
+      and his == found.ranked()[0].seen.apparent(@gauge())
+      and (verdict.standing == :ties) == (theirs == his)
+      and (verdict.standing == :beats)
+        == (if found.pitch == :soaring { theirs > his } else { theirs < his })
+      and verdict.is_convincing == is_convincing(found.pitch, measure.impression(@chart()))
+  }
+
+  // They're never told that they've beaten him if anything that he tried was as good.
+  claim if result is some(verdict) and verdict.standing == :beats and @rehearsal is some(found) {
+    every attempt in found.tried {
+      not is_no_weaker(found.pitch, attempt.seen, measure.impression(@chart()))
+    }
+  }
+
   if not @is_building { return none }
   @rehearsal.map(found => found.judge(measure.impression(@chart())))
 }
@@ -185,7 +258,7 @@ pub fn Act.darker_marks(self) -> (Int, Int) {
 
 // Goes back to the honest chart, with the strongest tricks for this claim waiting to be played.
 pub fn Act.sell(edit self, pitch: Pitch) {
-  claim @worn.is_empty() and @waiting == @plan
+  claim @worn.is_empty() and @waiting == @plan and not @is_building
   claim @rehearsal == rehearse(@series, pitch)
   claim @rehearsal is some(found)
     and @plan == found.best.tricks
@@ -198,8 +271,8 @@ pub fn Act.sell(edit self, pitch: Pitch) {
 
 // Goes back to the honest chart, with these tricks waiting to be played.
 pub fn Act.begin(edit self, plan: [Trick]) {
-  claim @worn.is_empty() and @plan == plan and @waiting == plan
-  claim @rehearsal == old @rehearsal
+  claim @worn.is_empty() and @plan == plan and @waiting == plan and not @is_building
+  claim @rehearsal == old @rehearsal and @lie == old @lie
 
   if @is_building { @set_aside = SetAside { waiting: @waiting, worn: @worn } }
   @is_building = false
@@ -217,6 +290,9 @@ pub fn Act.start_over(edit self) {
 
 // Stops his show, and brings back the students' lie as they left it.
 pub fn Act.build(edit self) {
+  claim @rehearsal == old @rehearsal and @lie == old @lie
+  claim @is_building == (@rehearsal is not none)
+
   if @is_building or @rehearsal is none { return }
   @is_building = true
   @plan = @lie.tricks()
@@ -228,6 +304,8 @@ pub fn Act.build(edit self) {
 // Replaces the students' lie with one from a link, whose tricks are all waiting to be played.
 pub fn Act.take_up(edit self, linked: Lie) {
   require linked.suits(@series)
+  claim @rehearsal == old @rehearsal and @lie == linked and @worn.is_empty()
+  claim if @rehearsal is not none { @is_building and @waiting == linked.tricks() }
 
   @begin([])
   @lie = linked
@@ -237,16 +315,38 @@ pub fn Act.take_up(edit self, linked: Lie) {
 
 // Crops their chart to the records from position `first` to position `last`, or else says why not.
 pub fn Act.crop_to(edit self, first: Size, last: Size) -> CropRefusal? {
+  claim @rehearsal == old @rehearsal and result == crop_refusal(@series, first, last)
+  claim if result is not none { identical(self, old self) }
+  claim if result is none and @is_building {
+    @lie_on_show() == Lie { ..old @lie_on_show(), crop: Crop { from: first, to: last + 1 } }
+  }
+
   if crop_refusal(@series, first, last) is some(refusal) { return refusal }
   @change(Lie { ..@lie, crop: Crop { from: first, to: last + 1 } }, :crop)
   none
 }
 
 pub fn Act.start_axis_at(edit self, start: Figure) {
+  claim @rehearsal == old @rehearsal
+  claim if @is_building {
+    @lie_on_show() == Lie { ..old @lie_on_show(), axis_start: start }
+  }
+
   @change(Lie { ..@lie, axis_start: start }, if start > 0 { :shorten } else { :stretch })
 }
 
-pub fn Act.add(edit self, trick: Trick) { @change(@lie.plus(trick), trick) }
+pub fn Act.add(edit self, trick: Trick) {
+  claim @rehearsal == old @rehearsal
+  claim if @is_building and trick is :total | :flip | :inflate {
+    every other: Trick {
+      @worn.has(other) == (other == trick or (old @worn).has(other))
+    }
+  }
+
+  claim @lie.crop == old @lie.crop and @lie.axis_start == old @lie.axis_start
+
+  @change(@lie.plus(trick), trick)
+}
 
 // Puts `trick` on with its new setting, and takes off any trick that the lie no longer has.
 fn Act.change(edit self, changed: Lie, trick: Trick) {
@@ -316,7 +416,7 @@ pub proof fn he_ends_on_his_strongest_chart(act: Act, pitch: Pitch) {
 fn performed(act: Act, pitch: Pitch) -> Act {
   spec found = rehearse(act.series, pitch)
   claim result.series == act.series and result.rehearsal == found
-  claim result.worn == found.best.tricks and result.waiting.is_empty()
+  claim result.worn == found.best.tricks and result.waiting.is_empty() and not result.is_building
 
   var next = act
   next.sell(pitch)
@@ -327,6 +427,54 @@ fn performed(act: Act, pitch: Pitch) -> Act {
     next.play_next()
   }
 
+  next
+}
+
+// A link holds the figures and the lie on show. Whatever was on the stage that it's opened on, once
+// its tricks have been played the chart is the one that was linked.
+pub proof fn a_link_ends_on_the_very_same_chart(author: Act, rival: Act) {
+  require author.is_building and rival.series == author.series and rival.rehearsal is not none
+  claim author.lie_on_show().suits(rival.series)
+  claim if played_out(rival, author.lie_on_show()) returns done { done.chart() == author.chart() }
+}
+
+// Only the lemma above calls this.
+fn played_out(act: Act, linked: Lie) -> Act {
+  require linked.suits(act.series) and act.rehearsal is not none
+  claim result.series == act.series and result.is_building and result.lie_on_show() == linked
+
+  var next = act
+  next.take_up(linked)
+  opened = copy next
+  for count in 0..opened.waiting.size {
+    invariant next.worn + next.waiting == opened.waiting
+      and next.waiting.size == opened.waiting.size - count
+
+    next.play_next()
+  }
+
+  next
+}
+
+// Picking any claim and then watching any combination doesn't disturb their lie.
+pub proof fn their_lie_comes_back_as_they_left_it(act: Act, pitch: Pitch, plan: [Trick]) {
+  require act.is_building
+  claim if left_and_resumed(act, pitch, plan) returns back {
+    back.is_building
+      and back.lie == act.lie
+      and back.worn == act.worn
+      and back.waiting == act.waiting
+  }
+}
+
+// Only the lemma above calls this.
+fn left_and_resumed(act: Act, pitch: Pitch, plan: [Trick]) -> Act {
+  var next = act
+  next.sell(pitch)
+  next.play_next()
+  next.begin(plan)
+  next.play_next()
+  next.build()
   next
 }
 

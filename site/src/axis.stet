@@ -54,7 +54,9 @@ pub fn fit(least: Int, most: Int, tricks: [Trick], start: Figure? = none) -> Axi
   }
 
   // Theirs starts exactly where they said, if every value is above that.
-  claim if start is some(given) and given.units < least and moves_the_start(tricks) {
+  claim if start is some(given)
+      and given.units < least
+      and (tricks.has(:shorten) or tricks.has(:stretch)) {
     result.low == given.units and (result.is_flipped or result.base == given.units)
   }
 

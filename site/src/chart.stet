@@ -99,6 +99,44 @@ pub proof fn the_order_of_tricks_makes_no_difference(
   prove one.marks == other.marks
 }
 
+// Nor does the setting of a trick that's off.
+pub proof fn an_unused_setting_makes_no_difference(
+  series: Series,
+  tricks: [Trick],
+  crop: Crop,
+  other_crop: Crop,
+  start: Figure?,
+  other_start: Figure?,
+) {
+  require crop.to <= series.records.size and other_crop.to <= series.records.size
+  require crop == other_crop or not tricks.has(:crop)
+  require start == other_start or not (tricks.has(:shorten) or tricks.has(:stretch))
+
+  spec one = plot(series, crop, tricks, axis_start: start)
+  spec other = plot(series, other_crop, tricks, axis_start: other_start)
+  claim one == other
+
+  prove every i, mark in one.marks { mark == other.marks[i] }
+  prove one.marks == other.marks
+}
+
+// If a mark isn't above the start that's given, the chart is drawn as if that trick were off.
+pub proof fn a_resting_axis_makes_no_difference(
+  series: Series,
+  crop: Crop,
+  tricks: [Trick],
+  start: Figure,
+) {
+  require crop.to <= series.records.size
+
+  spec one = plot(series, crop, tricks, axis_start: start)
+  spec other = plot(series, crop, tricks.filter(trick => trick != :shorten and trick != :stretch))
+  claim if any mark in one.marks { mark.plotted <= start } { one == other }
+
+  prove every i, mark in one.marks { mark == other.marks[i] }
+  prove one.marks == other.marks
+}
+
 // An honest chart has a plain bar for every record, exactly as tall as its entered value.
 pub spec fn is_honest(chart: Chart, series: Series) -> Bool {
   not chart.is_inflated

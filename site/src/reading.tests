@@ -85,10 +85,14 @@ pub fn darker_marks(tab: BrowserTab) -> List<Int> {
 // Fails if any two labels on the chart overlap, or if two dates are less than two spaces apart.
 pub fn expect_clear_labels(tab: BrowserTab) {
   dates = boxes(tab, ".date")
-  for i in 1..dates.size { expect dates[i].x - dates[i - 1].x - dates[i - 1].width >= 7.0 }
+  for i in 1..dates.size {
+    expect dates[i].x - dates[i - 1].x - dates[i - 1].width >= 7.0
+  }
 
   labels = boxes(tab, ".date, .value")
-  for i, label in labels { expect not labels[..i].any(earlier => earlier.overlaps(label)) }
+  for i, label in labels {
+    expect not labels[..i].any(earlier => earlier.overlaps(label))
+  }
 }
 
 fn boxes(tab: BrowserTab, selector: Str) -> List<BoundingBox> {

@@ -57,7 +57,7 @@ pub spec fn Rehearsal.is_scored_on(self, series: Series) -> Bool {
 }
 
 // The same rule as `is_sold_by`, kept apart so that a slip there can't change the claims too.
-spec fn is_convincing(pitch: Pitch, seen: Impression) -> Bool {
+pub spec fn is_convincing(pitch: Pitch, seen: Impression) -> Bool {
   whole = 1000
   match pitch {
     :soaring => 2 * seen.change >= whole

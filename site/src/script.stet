@@ -24,11 +24,11 @@ table protest(trick: Trick) -> Str {
 }
 
 table retort(standing: Standing, is_convincing: Bool) -> Str {
-  :beats | true => "Out-lied on my own stage! Who’s been pulling your strings?"
+  :beats | true  => "Out-lied on my own stage! Who’s been pulling your strings?"
   :beats | false => "Better than mine, I admit. But it still wouldn’t fool anyone."
-  :ties | true => "A dead heat! You must have been reading my notebook."
-  :ties | false => "A tie, and neither of us is fooling anyone."
-  :loses | true => "Not bad, for a beginner. They’d believe it, but mine’s the bigger whopper."
+  :ties  | true  => "A dead heat! You must have been reading my notebook."
+  :ties  | false => "A tie, and neither of us is fooling anyone."
+  :loses | true  => "Not bad, for a beginner. They’d believe it, but mine’s the bigger whopper."
   :loses | false => "You call that a lie? It wouldn’t fool a cricket."
 }
 
