@@ -117,7 +117,6 @@ pub proof fn an_unused_setting_makes_no_difference(
   claim one == other
 
   prove every i, mark in one.marks { mark == other.marks[i] }
-  prove one.marks == other.marks
 }
 
 // If a mark isn't above the start that's given, the chart is drawn as if that trick were off.
