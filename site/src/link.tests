@@ -166,3 +166,20 @@ test "any lie that suits its figures is read back from its link" (lie: Lie, pitc
   sent = Lesson { series: figures, pitch, lie }
   expect decode(codec.base64_url(json.encode(sent))) == if lie.suits(figures) { sent } else { none }
 }
+
+test "the largest lie is measured, and survives its link" {
+  set_time_limit(120s)
+  author = build_for("Soaring", figures: yearly(List.filled(series.max_records, 100_000_000_000)))
+  keep(author, "2002", "2120")
+  for switch in ["Running total", "Inflated symbols"] { author.click(switch) }
+  start_at(author, "99999999999.999")
+
+  // The first balloon is 0.001 tall, and the last is 11,800,000,000,000,001 times that.
+  expect readings(author)[1] == "+13,924,000,000,000,002,360,000,000,000,000,000%"
+  rival = open_elsewhere(link_to_lie(author))
+  wait(16s)
+  expect readings(rival) == readings(author) and outlines(rival) == outlines(author)
+
+  start_at(rival, "-100,000,000,000")
+  expect readings(rival)[1] == "+359,900%"
+}

@@ -1,21 +1,37 @@
 import json
 import test_tabs { BrowserTab, css, open_tab, wait }
-import ./helpers { SmallFigures, small_series }
-import ./reading { cells, darker_marks, open_with, outlines, readings }
+import ./helpers { Small, SmallFigures, small_series }
+import ./reading { cells, darker_marks, keep, open_with, outlines, readings, start_at }
 
 with test_tabs
 
-type Step = sell(Pitch) | watch(u8) | pause | next | linger | cord(u8)
+type Step = sell(Pitch) | watch(u8) | pause | next | linger | cord(u8) | build(Choice)
+type Choice = crop(u8, u8) | start(Small) | total | flip | inflate
 type Steps = List<Step> where 6 <= it.size <= 14
 
 fn take_step(tab: BrowserTab, step: Step) {
   match step {
     :sell(pitch) => tab.click(pitch.label)
     :watch(row) => click_in_row(tab, ".notebook tbody tr", row)
-    :pause => click_if_there(tab, ".prompt button:first-child")
-    :next => click_if_there(tab, ".prompt button:last-child")
+    :pause => click_if_there(tab, ".prompt .row button:first-child")
+    :next => click_if_there(tab, ".prompt .row button:last-child")
     :linger => wait(6s)
     :cord(row) => click_in_row(tab, ".tag", row)
+    :build(choice) => build_with(tab, choice)
+  }
+}
+
+fn build_with(tab: BrowserTab, choice: Choice) {
+  tab.click("Build your own lie")
+  dates = cells(tab, "ledger", 1)
+  match choice {
+    :crop(skipped, dropped) => if dates.size > 3 {
+      keep(tab, dates[skipped % 3], dates[dates.size - 1 - dropped % 3])
+    }
+    :start(start) => start_at(tab, "{start}")
+    :total => tab.click("Running total")
+    :flip => tab.click("Upside-down axis")
+    :inflate => tab.click("Inflated symbols")
   }
 }
 
