@@ -23,7 +23,7 @@ and while they build, their lie too.
 ## What's measured
 
 - **The nose** is the distance between the two readings beside it, whichever is larger. The real one
-  is of all the entered figures. The apparent one is of the marks now on his chart, by height for
+  is of all the entered figures. The apparent one is of the marks now on the chart, by height for
   bars and by area for balloons. Both are rounded to a tenth of a percent.
 - **For soaring, collapsing or no claim, they're changes:** from the first to the last, as a
   percentage of the first. So the first figure can't be 0.
@@ -64,14 +64,15 @@ and while they build, their lie too.
 ## The rules, and how they're checked
 
 Each rule has what's proved, for any figures that can be entered, and then where that proof stops.
+What's said of a chart, its lists and the nose holds for the students' charts as well as his.
 
 **He never alters an entered value** (chart, act, show, shelf, app).
 - Proved: each mark plots its record's value or the exact running total. Picking a claim, pausing,
-  watching a combination, and playing, pulling or putting back a trick all leave the figures on the
-  stage as they were, and write nothing to storage. Once the page has loaded, only the editor, the
-  menu of figures and a link open others, and only the editor, Forget and its Undo change what's
-  saved. Putting a series on the shelf replaces only one with the same title, and only if it's told
-  that those very figures were given up. Removing one keeps the rest.
+  watching a combination, building a lie, and playing, pulling or putting back a trick all leave the
+  figures on the stage as they were, and write nothing to storage. Once the page has loaded, only the
+  editor, the menu of figures and a link open others, and only the editor, Forget and its Undo change
+  what's saved. Putting a series on the shelf replaces only one with the same title, and only if it's
+  told that those very figures were given up. Removing one keeps the rest.
 - Only tested: reading what's typed or linked, that figures are given up only by editing them or by
   agreeing to replace them, and getting the shelf into the browser's storage and back. The claims
   about the page rest on Stet's experimental model of one, and a new function in show.stet needs its
@@ -87,11 +88,11 @@ Each rule has what's proved, for any figures that can be entered, and then where
 
 **He picks the strongest of the combinations he tried** (rehearsal, act).
 - Proved: none that he tried is stronger than his pick, a tie goes to fewer tricks, and the honest
-  chart is always among them. With all of a combination's tricks on, the chart is the very one that
-  he scored, so if he's left to finish, he ends on the strongest. He tries the axis upside down if,
-  and only if, nothing that he tried the right way up is convincing. A crop that hides anything keeps
-  at least three records and a third of the series. His notebook has all that he tried, strongest
-  first.
+  chart is always among them. In his show, with all of a combination's tricks on, the chart is the
+  very one that he scored, so if he's left to finish, he ends on the strongest. He tries the axis
+  upside down if, and only if, nothing that he tried the right way up is convincing. A crop that hides
+  anything keeps at least three records and a third of the series. His notebook has all that he
+  tried, strongest first.
 - Only tested, on generated figures: that he tries every mix, that his crop is the best one, and that
   his pick is at the top of the notebook when there's a tie.
 
@@ -114,6 +115,25 @@ Each rule has what's proved, for any figures that can be entered, and then where
   and tricks, and compare them with the apparent reading. Which way an exact half is rounded is only
   tested too.
 
+**A student's chart depends only on the figures, the tricks that are on and their settings** (lie,
+act, chart).
+- Proved: the chart is the one that those alone give, whatever steps led there. Choosing a crop or a
+  start changes just that setting. A crop is accepted exactly when it's within his limits, and one
+  that's refused changes nothing. The axis starts at exactly the given figure if every mark is above
+  it, and otherwise the chart is the one without that trick. Their lie is as they left it after a
+  claim is picked and a combination is watched. Playing out the lie that a link is given ends on the
+  very same chart.
+- Only tested: reading the typed start, that each control works its own trick, the axis's other end,
+  what the tags promise, and that other figures clear the lie. So are writing the lie into a link,
+  reading it back, refusing a damaged one, and the order in which its tricks play.
+
+**The verdict agrees with the apparent reading and his notebook** (act).
+- Proved: there's a verdict just while they build. Its scores are the apparent reading and the top
+  one in his notebook. It's a tie just when those are equal, a win just when theirs is better for the
+  claim, and convincing by the same rule as his. Nothing that they build changes his notebook or his
+  pick.
+- Only tested: that the stage prints it, and how he reacts.
+
 **No line of figures is skipped without a notice** (entry).
 - Proved: when figures are accepted, there's a record for every row but the one that's reported as the
   heading. That can only be the first, and its first cell has none of the digits 0 to 9.
@@ -124,10 +144,11 @@ Each rule has what's proved, for any figures that can be entered, and then where
 and the nose, never panic. The page checks at run time that the gap that it passes to the nose is in
 range. Laying out and drawing such figures is only tested.
 
-**The tricks on the axis do something** (axis). It's proved that a shortened axis starts above zero if
-every mark is above 0.001, and that a stretched one has more padding than the marks have variation.
+**The tricks on the axis do something** (axis). It's proved that his shortened axis starts above zero
+if every mark is above 0.001, and that his stretched one has more padding than the marks have
+variation.
 
-Everything else is only tested, including just where those axes start, the animation, the labels and
+Everything else is only tested, including just where his axes start, the animation, the labels and
 what he says.
 
 ## Other things that you'll notice
@@ -169,12 +190,14 @@ It's all in site/src.
 
 | Part | Files |
 |-|-|
-| Rules | series, tricks, axis, chart, measure, nose, rehearsal, act, entry |
+| Rules | series, tricks, axis, chart, measure, nose, rehearsal, lie, act, entry |
 | Geometry and words | frame, drawing, script, samples |
 | State | show, motion, shelf, link |
-| Views | app, stage, puppet, picture, controls, tag, toolbar, editor, backstage |
+| Views | app, stage, puppet, picture, controls, workbench, tag, toolbar, editor, backstage |
 
 The page uses Stet's look, data tables, dialogs, menus, toasts, file button and icons. It leaves out
 data_table's grid for entering figures, because a paste there fills only the rows that already exist,
 and a teacher needs to paste a series of any length. It also leaves out tabs, tooltips and shortcuts,
-since a class watching a projector should see everything without pointing or pressing keys.
+since a class watching a projector should see everything without pointing or pressing keys. The crop
+uses two menus and a button in place of range_slider, whose thumbs show no dates, and would be hard to
+set to one record in 120 on a phone.
