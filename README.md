@@ -39,6 +39,21 @@ and while they build, their lie too.
   4 is drawn as 5, 0, 3, 3, 7, which hides the −5, the 0 and the 4. A mark that's drawn to scale isn't
   hidden, however small.
 
+## Long lists on the tags
+
+- **A tag that hides eight records or fewer** has a label for each, such as "m36: 136".
+- **A tag that hides more** has a range for each stretch of hidden records, such as "m1 to m11: lowest
+  60, highest 111". Those are its first and last dates, and the lowest and highest figures that were
+  entered for it, never running totals. If the two are equal, it ends "all 100". A stretch of one
+  record keeps its label.
+- **A stretch** is of records that are next to each other in the series, whatever their dates say. So
+  a crop has one or two, and a running total starts a new one after each figure that it draws as itself.
+- **Ranges** come in the order of the series, each on its own line, and in type no smaller than the
+  tag's explanation. Dates and figures are written in full, as in the table. Long ones wrap, and the
+  list never scrolls.
+- **The crop's tag and the running total's** each go by their own count, in his show and in the
+  students' lies. Both always give that count, and the table always has a row for every record.
+
 ## Building a lie
 
 - **Build your own lie** appears once a claim is picked. It stops his show, and starts from the honest
