@@ -205,8 +205,9 @@ test "the longest series can be performed, and all that's hidden is listed" {
   expect tab.count(css(".mark")) == 120
   tab.click("Holding steady")
   wait(4s)
-  hidden = tab.texts(css(".hidden-records li"))
-  expect hidden.size == 80 and hidden[79] == "1979: 7,189,393,171"
+  expect tab.is_visible("It hides 80 records:")
+  expect tab.texts(css(".hidden-records li"))
+    == ["1900 to 1979: lowest 1,000,000,000, highest 7,189,393,171"]
 }
 
 test "a late Undo doesn't replace newer figures that have the same title" {

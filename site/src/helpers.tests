@@ -15,6 +15,16 @@ pub fn crowded() -> Series {
   Series { title: "Sales", unit: "crates", records }
 }
 
+// Three years of months that rise from 101 to 136, apart from the same dip and spike.
+pub fn months() -> Series {
+  records = List.filled_by(36, i => {
+    value = if i == 9 { 60 } else if i == 17 { 260 } else { 101 + i }
+    Record { label: "m{i + 1}", value: Figure(Amount.units(1000 * value)) }
+  })
+
+  Series { title: "Sales", unit: "crates", records }
+}
+
 // With so few values to draw from, ties, zeros and totals that cancel out are common.
 pub type Small = Int where -4 <= it <= 9
 pub type SmallFigures = List<Small> where 2 <= it.size <= 14

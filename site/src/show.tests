@@ -49,16 +49,34 @@ fn click_if_there(tab: BrowserTab, selector: Str) {
 // What the tags ought to list, going by the ledger: the cropped records, and then the buried ones.
 fn unreadable_records(tab: BrowserTab) -> List<Text> {
   (dates, entered) = (cells(tab, "ledger", 1), cells(tab, "ledger", 2))
-  var cropped = List<Text>(), buried = List<Text>()
+  var cropped = List<Int>(), buried = List<Int>()
   for i, plotted in cells(tab, "ledger", 3) {
-    if plotted == "Hidden" {
-      cropped.push("{dates[i]}: {entered[i]}")
-    } else if plotted != entered[i] {
-      buried.push("{dates[i]}: {entered[i]}")
-    }
+    if plotted == "Hidden" { cropped.push(i) } else if plotted != entered[i] { buried.push(i) }
   }
 
-  cropped + buried
+  lines_for(cropped, dates, entered) + lines_for(buried, dates, entered)
+}
+
+// What one tag ought to say of these rows of the ledger.
+fn lines_for(rows: [Int], dates: [Text], entered: [Text]) -> List<Text> {
+  if rows.size <= 8 { return rows.map(row => "{dates[row]}: {entered[row]}") }
+
+  firsts = rows.filter(row => not rows.has(row - 1))
+  lasts = rows.filter(row => not rows.has(row + 1))
+  List.filled_by(firsts.size, i => {
+    (first, last) = (firsts[i], lasts[i])
+    figures = entered[first..last + 1].sorted_by(
+      text => text.replace("−", "-").to_int() else panic("small figures are whole")
+    )
+    (lowest, highest) = (figures[0], figures[figures.size - 1])
+    if first == last {
+      "{dates[first]}: {lowest}"
+    } else if lowest == highest {
+      "{dates[first]} to {dates[last]}: all {lowest}"
+    } else {
+      "{dates[first]} to {dates[last]}: lowest {lowest}, highest {highest}"
+    }
+  })
 }
 
 test "whatever a class does, the figures stay as entered and all that's hidden is listed" (

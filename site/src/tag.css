@@ -10,6 +10,8 @@ p { margin: 0; color: inherit; font-size: 0.875rem; line-height: 1.4; }
 strong { color: var(--lie); }
 .hidden-records { display: flex; flex-wrap: wrap; gap: 0.25rem; clear: both; max-height: 7.5rem; overflow-y: auto; margin: 0.3rem 0 0; padding: 0; list-style: none; }
 .hidden-records li { margin: 0; padding: 0.05rem 0.35rem; border-radius: 3px; background: #ecdfc2; font-size: 0.78rem; }
+.ranges { display: grid; max-height: none; overflow-y: visible; }
+.ranges li { font-size: 0.9rem; }
 
 .cord { position: relative; float: right; width: 3rem; height: 3.7rem; margin: -0.6rem -0.2rem 0 0.4rem; padding: 0; overflow: visible; background: none; cursor: grab; touch-action: none; user-select: none; }
 .cord.held { z-index: 1; cursor: grabbing; }

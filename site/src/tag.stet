@@ -2,6 +2,7 @@
 import ./act { Act }
 import ./chart { Chart, Mark }
 import ./measure { Effect }
+import ./ranges { Range, buried, cropped }
 import ./script
 import ./series { Amount, Record, amount_text }
 import ./show
@@ -10,6 +11,9 @@ import ./tricks { Trick }
 // These are how far the cord has to be dragged to pull a trick off, and how far it will stretch.
 const pull_distance = 20.0
 const longest_stretch = 70.0
+
+// A tag that hides more records than this gives ranges in place of their labels.
+const most_labels = 8
 
 pub view Tag(trick: Trick) {
   if show.current.waiting.has(trick) {
@@ -20,10 +24,18 @@ pub view Tag(trick: Trick) {
       <h3>{trick.title}</h3>
       <p>{explanation(trick, show.current, show.chart)}</p>
       if trick == :crop {
-        <HiddenRecords lead="It hides" records={show.chart.hidden}/>
+        <HiddenRecords
+          lead="It hides"
+          records={show.chart.hidden}
+          ranges={cropped(show.current.series, show.chart)}
+        />
       }
       if trick == :total {
-        <HiddenRecords lead="It hides the figures of" records={show.chart.buried()}/>
+        <HiddenRecords
+          lead="It hides the figures of"
+          records={show.chart.buried()}
+          ranges={buried(show.current.series, show.chart)}
+        />
       }
     </li>
   } else {
@@ -65,13 +77,38 @@ fn why_it_rests(act: Act, lowest: Mark) -> Text {
   "Resting, since {name} is {amount_text(lowest.plotted)}. It wakes when every mark is above {start}."
 }
 
-view HiddenRecords(lead: Str, records: [Record]) {
+view HiddenRecords(lead: Str, records: [Record], ranges: [Range]) {
   <p><strong>"{lead} {records.size.with_noun("record", "records")}:"</strong></p>
-  <ul class="hidden-records" tabindex="0" aria-label="Hidden records">
-    for i, record in records key i {
-      <li>"{record.label}: "<b>{amount_text(record.value)}</b></li>
-    }
-  </ul>
+  if records.size <= most_labels {
+    <ul class="hidden-records" tabindex="0" aria-label="Hidden records">
+      for i, record in records key i { <RecordLabel record={record}/> }
+    </ul>
+  } else {
+    <ul class="hidden-records ranges" aria-label="Hidden records">
+      for i, range in ranges key i {
+        <RangeLine range={range} records={show.current.series.records}/>
+      }
+    </ul>
+  }
+}
+
+view RecordLabel(record: Record) {
+  <li>"{record.label}: "<b>{amount_text(record.value)}</b></li>
+}
+
+view RangeLine(range: Range, records: [Record]) {
+  if range.first == range.last {
+    <RecordLabel record={records[range.first]}/>
+  } else {
+    <li>
+      "{records[range.first].label} to {records[range.last].label}: "
+      if range.lowest == range.highest {
+        "all "<b>{amount_text(range.lowest)}</b>
+      } else {
+        "lowest "<b>{amount_text(range.lowest)}</b>", highest "<b>{amount_text(range.highest)}</b>
+      }
+    </li>
+  }
 }
 
 // A plain click pulls the cord too, so it works from a keyboard.

@@ -1,8 +1,8 @@
 import test_tabs { BrowserTab, css, open_tab, wait }
-import ./helpers { yearly }
+import ./helpers { months, yearly }
 import ./reading {
-  build_for, cells, darker_marks, heights, keep, nose_growth, number_in, outlines, readings,
-  start_at, winning_lie,
+  build_for, cells, darker_marks, heights, keep, nose_growth, number_in, open_with, outlines,
+  readings, start_at, winning_lie,
 }
 import ./samples
 
@@ -199,4 +199,153 @@ test "a tag promises nothing if the readings disagree, or stay as they were" {
   tab = build_for("Soaring", figures: figures)
   start_at(tab, start)
   expect axis_tag(tab) == "Starts at {start} instead of 0. It hides no records."
+}
+
+// The line with the count on the tag at this place in the rack, counting from 1, and then its list.
+fn listed(tab: BrowserTab, place: Int) -> List<Text> {
+  tab.texts(css(".tag:nth-child({place}) :is(strong, li)"))
+}
+
+fn after_selling_the_months(pitch: Str) -> BrowserTab {
+  tab = open_with(months())
+  tab.click(pitch)
+  wait(16s)
+  tab
+}
+
+test "a crop that hides many records gives a range for each side, and the table has them all" {
+  tab = after_selling_the_months("Collapsing")
+  expect readings(tab)[1] == "−94.7%"
+  expect listed(tab, 1) == [
+    "It hides 24 records:",
+    "m1 to m17: lowest 60, highest 117",
+    "m30 to m36: lowest 130, highest 136",
+  ]
+  expect cells(tab, "ledger", 3).map(cell => cell == "Hidden")
+    == List.filled_by(36, i => i < 17 or i >= 29)
+}
+
+test "a stretch of one record keeps its label" {
+  tab = after_selling_the_months("Holding steady")
+  expect listed(tab, 1) == ["It hides 24 records:", "m1 to m23: lowest 60, highest 260", "m36: 136"]
+}
+
+test "a running total's ranges have the entered figures, and follow the crop" {
+  tab = build_for("Soaring", figures: months())
+  keep(tab, "m12", "m24")
+  tab.click("Running total")
+  expect listed(tab, 1) == [
+    "It hides 23 records:",
+    "m1 to m11: lowest 60, highest 111",
+    "m25 to m36: lowest 125, highest 136",
+  ]
+  expect listed(tab, 2)
+    == ["It hides the figures of 12 records:", "m13 to m24: lowest 113, highest 260"]
+  tab.click("Pull off Cropped dates")
+  expect listed(tab, 2)
+    == ["It hides the figures of 35 records:", "m2 to m36: lowest 60, highest 260"]
+}
+
+test "a tag changes form as its own count passes eight, either way" {
+  tab = build_for("Soaring", figures: months())
+  tab.click("Running total")
+  labels = List.filled_by(8, i => "m{29 + i}: {129 + i}")
+  keep(tab, "m1", "m28")
+  expect listed(tab, 1) == ["It hides 8 records:"] + labels
+  expect listed(tab, 2)
+    == ["It hides the figures of 27 records:", "m2 to m28: lowest 60, highest 260"]
+  keep(tab, "m1", "m27")
+  expect listed(tab, 1) == ["It hides 9 records:", "m28 to m36: lowest 128, highest 136"]
+  keep(tab, "m1", "m28")
+  expect listed(tab, 1) == ["It hides 8 records:"] + labels
+}
+
+test "the library's running total has a range, and its crop still has labels" {
+  tab = after_selling("Soaring")
+  expect listed(tab, 1)
+    == ["It hides the figures of 11 records:", "2016 to 2026: lowest 418, highest 500"]
+  tab.click("Collapsing")
+  wait(12s)
+  expect listed(tab, 1) == [
+    "It hides 8 records:", "2015: 400", "2016: 418", "2017: 431", "2018: 455",
+    "2023: 452", "2024: 476", "2025: 490", "2026: 500",
+  ]
+}
+
+test "a range of equal figures says so, and a running total beside it keeps its few labels" {
+  tab = build_for("Soaring", figures: yearly([
+    100, 100, 100, 100, 100, 100, 100, 100, 100, 100, 7, 8, 9, 10, 11,
+  ]))
+  keep(tab, "2011", "2015")
+  tab.click("Running total")
+  expect listed(tab, 1) == ["It hides 10 records:", "2001 to 2010: all 100"]
+  expect listed(tab, 2)
+    == ["It hides the figures of 4 records:", "2012: 8", "2013: 9", "2014: 10", "2015: 11"]
+}
+
+test "a running total that returns to zero has a line for each stretch" {
+  // The totals are 5, 7, 0, 90, 0, 4, 6, 8, 10, 0, 3, 4 and 5.
+  tab = build_for("Soaring", figures: yearly([5, 2, -7, 90, -90, 4, 2, 2, 2, -10, 3, 1, 1]))
+  tab.click("Running total")
+  expect listed(tab, 1) == [
+    "It hides the figures of 9 records:",
+    "2002 to 2003: lowest −7, highest 2",
+    "2005: −90",
+    "2007 to 2010: lowest −10, highest 2",
+    "2012 to 2013: all 1",
+  ]
+}
+
+// Fails unless each of the one list's lines is below the last, and all of it shows in the window's
+// width without scrolling the list.
+fn expect_lines_in_full(tab: BrowserTab, width: F64) {
+  list = tab.bounding_box(css(".hidden-records"))
+  var bottom = list.y
+  for line in tab.bounding_boxes(css(".hidden-records li")) {
+    expect line.y >= bottom and line.x >= 0.0 and line.x + line.width <= width
+    bottom = line.y + line.height
+  }
+
+  expect list.y < bottom <= list.y + list.height + 0.5
+  for part in ["html", ".tag", ".hidden-records"] {
+    expect not tab.overflows_horizontally(css(part))
+  }
+}
+
+test "nothing scrolls in the tag of his crop" {
+  set_time_limit(120s)
+  tab = after_selling_the_months("Collapsing")
+  tab.resize(1366, 768)
+  expect_lines_in_full(tab, 1366.0)
+}
+
+test "nor does the longest list, where a running total hides every other figure of 120" {
+  set_time_limit(120s)
+  tab = build_for("Soaring", figures: yearly(List.filled_by(120, i => if i % 2 == 0 {
+    5
+  } else {
+    -5
+  })))
+
+  tab.resize(1366, 768)
+  tab.click("Running total")
+  wait(2s)
+  expect listed(tab, 1)
+    == ["It hides the figures of 60 records:"] + List.filled_by(60, i => "{2002 + 2 * i}: −5")
+  expect_lines_in_full(tab, 1366.0)
+}
+
+test "on a phone, long figures and dates wrap and are written in full" {
+  set_time_limit(120s)
+  var figures =
+    yearly([100, 100, -1250.5, 100, 100, 100, 99_999_999_999.999, 100, 100, 100, 7, 8, 9, 10, 11])
+  first = each("2001", "Wednesday_30_September_2026_in_the_morning_before_the_library_opened")
+  figures.records[0].label = first
+  tab = build_for("Soaring", figures: figures)
+  tab.resize(360, 640)
+  keep(tab, "2011", "2015")
+  wait(2s)
+  expect listed(tab, 1)
+    == ["It hides 10 records:", "{first} to 2010: lowest −1,250.5, highest 99,999,999,999.999"]
+  expect_lines_in_full(tab, 360.0)
 }
