@@ -50,7 +50,7 @@ and while they build, their lie too.
   a crop has one or two, and a running total starts a new one after each figure that it draws as itself.
 - **Ranges** come in the order of the series, each on its own line, and in type no smaller than the
   tag's explanation. Dates and figures are written in full, as in the table. Long ones wrap, and the
-  list never scrolls.
+  list never scrolls, so a total that keeps returning to zero makes a tall tag.
 - **The crop's tag and the running total's** each go by their own count, in his show and in the
   students' lies. Both always give that count, and the table always has a row for every record.
 
@@ -111,12 +111,16 @@ What's said of a chart, its lists and the nose holds for the students' charts as
 - Only tested, on generated figures: that he tries every mix, that his crop is the best one, and that
   his pick is at the top of the notebook when there's a tie.
 
-**Any trick that hides data lists precisely which records it hid** (chart, act).
+**Any trick that hides data lists precisely which records it hid** (chart, act, ranges).
 - Proved: the crop's list and the drawn records make up the series, in order, with none lost or
   repeated. Just those on that list have no mark, which is how the table decides what's "Hidden". The
   running total's list has just the drawn records whose marks show some other number, in order and
   once each. No other trick drops a record, changes its number or pushes it off the axis.
-- Only tested: that the tags and the table print those lists.
+- Proved of the ranges: the crop's cover just the records that have no mark, and the running total's
+  just those whose marks show some other number. They're in order, and no two overlap or touch. A
+  range's lowest and highest were both entered for its records, and none of its figures is beyond them.
+- Only tested: that the tags and the table print those lists, and that a tag gives its own ranges in
+  place of labels just when it hides more than eight. So are the ranges' words and their layout.
 
 **His nose grows with the gap** (measure, act, nose).
 - Proved: the real and apparent changes and variations are each right to the nearest tenth of a
@@ -205,7 +209,7 @@ It's all in site/src.
 
 | Part | Files |
 |-|-|
-| Rules | series, tricks, axis, chart, measure, nose, rehearsal, lie, act, entry |
+| Rules | series, tricks, axis, chart, ranges, measure, nose, rehearsal, lie, act, entry |
 | Geometry and words | frame, drawing, script, samples |
 | State | show, motion, shelf, link |
 | Views | app, stage, puppet, picture, controls, workbench, tag, toolbar, editor, backstage |
