@@ -60,8 +60,6 @@ fn ranges_of(records: [Record], is_hidden: [Bool]) -> List<Range> {
     invariant are_in_order(ranges)
     invariant every range in ranges { range.last < i and is_exact(range, records) }
     invariant every seen in 0..i { covers(ranges, seen) == is_hidden[seen] }
-    invariant (i > 0 and is_hidden[i - 1])
-      == (ranges.size > 0 and ranges[ranges.size - 1].last == i - 1)
 
     if not is_hidden[i] { continue }
     if i > 0 and is_hidden[i - 1] {
