@@ -81,94 +81,99 @@ and while they build, their lie too.
 Each rule has what's proved, for any figures that can be entered, and then where that proof stops.
 What's said of a chart, its lists and the nose holds for the students' charts as well as his.
 
+**The proofs stop short of the screen.** They cover the charts, lists and readings that the page works
+out. It's only tested that the page draws and prints those, the nose included, and that each button,
+cord and control does its own job. The proofs about what the page opens and saves also rest on Stet's
+experimental model of a page.
+
 **He never alters an entered value** (chart, act, show, shelf, app).
 - Proved: each mark plots its record's value or the exact running total. Picking a claim, pausing,
   watching a combination, building a lie, and playing, pulling or putting back a trick all leave the
-  figures on the stage as they were, and write nothing to storage. Once the page has loaded, only the
-  editor, the menu of figures and a link open others, and only the editor, Forget and its Undo change
-  what's saved. Putting a series on the shelf replaces only one with the same title, and only if it's
-  told that those very figures were given up. Removing one keeps the rest.
-- Only tested: reading what's typed or linked, that figures are given up only by editing them or by
-  agreeing to replace them, and getting the shelf into the browser's storage and back. The claims
-  about the page rest on Stet's experimental model of one, and a new function in show.stet needs its
-  own claim that it keeps the figures.
+  figures on the stage as they were, and save nothing. Once the page has loaded, only the editor, the
+  menu of figures and a link open other figures. Only the editor, Forget and its Undo change what's
+  saved.
+- Proved of the list of saved series: saving replaces only a series with the same title, and only if
+  that very series is marked as given up. Forgetting one keeps the rest.
+- Only tested: that what's typed or linked is read correctly, that a series is marked as given up only
+  when you edit it or agree to replace it, and that the list gets into the browser's storage and back.
+  A new function in show.stet needs its own claim that it keeps the figures.
 
 **Removing every trick restores the original chart exactly** (chart, act).
 - Proved: with no tricks on, the chart is the original, axis and all. It has a plain bar for every
-  record, as tall as its value, and the marks chosen to be darker are the first and the last. Pulling
-  a trick off removes just that one, even while others are on, and putting it back gives the chart
-  that was there before. The order of the tricks makes no difference.
-- Only tested: that each cord and each Put back button works its own trick, and that the drawing
-  morphs all the way back.
+  record, as tall as its value, and the darker marks are the first and the last. Pulling a trick off
+  removes just that one, and putting it straight back gives the chart that was there before. The order
+  of the tricks makes no difference.
+- Only tested: that the drawing morphs all the way back.
 
 **He picks the strongest of the combinations he tried** (rehearsal, act).
-- Proved: none that he tried is stronger than his pick, a tie goes to fewer tricks, and the honest
-  chart is always among them. In his show, with all of a combination's tricks on, the chart is the
-  very one that he scored, so if he's left to finish, he ends on the strongest. He tries the axis
-  upside down if, and only if, nothing that he tried the right way up is convincing. A crop that hides
-  anything keeps at least three records and a third of the series. His notebook has all that he
-  tried, strongest first.
-- Only tested, on generated figures: that he tries every mix, that his crop is the best one, and that
-  his pick is at the top of the notebook when there's a tie.
+- Proved: none that he tried is stronger than his pick, a tie goes to fewer tricks, and he always tries
+  the honest chart. With all of a combination's tricks on, his chart is the very one that he scored,
+  so if he's left to finish, he ends on the strongest. He tries the axis upside down if, and only if,
+  nothing that he tried the right way up is convincing. A crop that hides anything keeps at least
+  three records and a third of the series. His notebook has all that he tried, strongest first.
+- Only tested: that he tries every mix, that his crop is the best one, and that his pick is at the top
+  of the notebook when there's a tie.
 
 **Any trick that hides data lists precisely which records it hid** (chart, act, ranges).
-- Proved: the crop's list and the drawn records make up the series, in order, with none lost or
-  repeated. Just those on that list have no mark, which is how the table decides what's "Hidden". The
-  running total's list has just the drawn records whose marks show some other number, in order and
-  once each. No other trick drops a record, changes its number or pushes it off the axis.
-- Proved of the ranges: the crop's cover just the records that have no mark, and the running total's
-  just those whose marks show some other number. They're in order, and no two overlap or touch. A
-  range's lowest and highest were both entered for its records, and none of its figures is beyond them.
-- Only tested: that the tags and the table print those lists, and that a tag gives its own ranges in
-  place of labels just when it hides more than eight. So are the ranges' words and their layout.
+- Proved: the crop lists just the records that have no mark. The running total lists just those whose
+  marks show some other number. Both lists are in order, with no record lost or repeated. No other
+  trick drops a record, changes its number or pushes it off the axis.
+- Proved of the ranges: they cover just those same records, in order, and no two overlap or touch. A
+  range's lowest and highest are the lowest and highest figures that were entered for its records.
+- Only tested: that a tag changes to ranges just when it hides more than eight records.
 
 **His nose grows with the gap** (measure, act, nose).
-- Proved: the real and apparent changes and variations are each right to the nearest tenth of a
-  percent. The gap is the distance between the two variations for holding steady, and otherwise
-  between the two changes. It's zero with no tricks on, and can be zero only if the exact readings are
-  within a tenth of a point. For every claim, it's zero just when he'd score his chart the same as the
-  honest one. A wider gap never gives a shorter nose, and the nose has grown exactly when there's a
-  gap. From 1 point to 10,000, twice the gap gives a longer one. The darker marks are chosen as above.
-- Only tested: that the stage prints those readings and darkens those marks, and that the SVG has the
-  sizes that are measured. The tests work out heights and areas from its paths, for generated figures
-  and tricks, and compare them with the apparent reading. Which way an exact half is rounded is only
-  tested too.
+- Proved of the readings: the real and apparent ones are each right to the nearest tenth of a percent,
+  and the darker marks are chosen as above.
+- Proved of the gap: it's the distance between the two variations for holding steady, and otherwise
+  between the two changes. It's zero just when his chart scores the same as the honest one, as it does
+  with no tricks on. Rounding can hide no more than a tenth of a point.
+- Proved of the nose: it has grown exactly when there's a gap, and a wider gap never gives a shorter
+  nose. From 1 point to 10,000, twice the gap gives a longer one.
+- Only tested: that the bars and balloons are drawn at the sizes that are measured, and which way an
+  exact half is rounded.
 
 **A student's chart depends only on the figures, the tricks that are on and their settings** (lie,
 act, chart).
-- Proved: the chart is the one that those alone give, whatever steps led there. Choosing a crop or a
-  start changes just that setting. A crop is accepted exactly when it's within his limits, and one
-  that's refused changes nothing. The axis starts at exactly the given figure if every mark is above
-  it, and otherwise the chart is the one without that trick. Their lie is as they left it after a
-  claim is picked and a combination is watched. Playing out the lie that a link is given ends on the
-  very same chart.
-- Only tested: reading the typed start, that each control works its own trick, the axis's other end,
-  what the tags promise, and that other figures clear the lie. So are writing the lie into a link,
-  reading it back, refusing a damaged one, and the order in which its tricks play.
+- Proved: the same figures, tricks and settings give the same chart, whatever steps led there. Choosing
+  a crop or an axis's start leaves the other tricks that are on as they were. A crop is accepted
+  exactly when it's within his limits, and one that's refused changes nothing. The axis starts at
+  exactly the given figure if every mark is above it, and otherwise the chart is drawn without it.
+- Only tested: reading the typed start, the axis's other end, and what the tags promise.
+
+**Their lie waits as they left it, and its link gives the same chart** (act).
+- Proved: it comes back unchanged after one short visit to his show, in which a claim is picked, a
+  combination is watched, and one trick of each is played. Replaying their tricks and settings on the
+  same figures, as a link does, ends on the very same chart.
+  It isn't proved to survive anything else in his show, such as pulling his cords.
+- Only tested: that a trick that's off keeps its setting while others are changed, and that other
+  figures clear the lie. So is the link itself: writing it, opening it, refusing a damaged one, and the
+  order in which its tricks play. REVIEWS.md has two bugs in opening links.
 
 **The verdict agrees with the apparent reading and his notebook** (act).
 - Proved: there's a verdict just while they build. Its scores are the apparent reading and the top
   one in his notebook. It's a tie just when those are equal, a win just when theirs is better for the
   claim, and convincing by the same rule as his. Nothing that they build changes his notebook or his
   pick.
-- Only tested: that the stage prints it, and how he reacts.
+- Only tested: how he reacts.
 
 **No line of figures is skipped without a notice** (entry).
-- Proved: when figures are accepted, there's a record for every row but the one that's reported as the
-  heading. That can only be the first, and its first cell has none of the digits 0 to 9.
-- Only tested: splitting the text into rows, which other first lines count as headings, and that the
-  editor prints the notice.
+- Proved: when figures are accepted, there are as many records as rows, apart from a row that's
+  reported as the heading. That can only be the first row, and never one with a digit, 0 to 9, in its
+  first cell.
+- Only tested: splitting the text into rows, that each record has its own row's date and figure, and
+  which other first lines count as headings.
 
-**Extreme figures don't overflow.** It's proved that rehearsing, and working out the chart, the gap
-and the nose, never panic. The page checks at run time that the gap that it passes to the nose is in
-range. Laying out and drawing such figures is only tested.
+**Extreme figures don't overflow.** It's proved that working out his pick, the chart, the gap and the
+nose's length never crashes. That the gap is in range for the nose is checked on every call. Laying
+out and drawing such figures is only tested.
 
-**The tricks on the axis do something** (axis). It's proved that his shortened axis starts above zero
-if every mark is above 0.001, and that his stretched one has more padding than the marks have
-variation.
+**His tricks on the axis do something** (axis).
+- Proved of the axis by itself: a shortened one starts above zero if every mark is above 0.001. A
+  stretched one starts further below the lowest mark than that is below the highest.
+- Only tested: that his charts get those axes, and just where they start.
 
-Everything else is only tested, including just where his axes start, the animation, the labels and
-what he says.
+Everything else is at most tested, including the animation, the labels and what he says.
 
 ## Other things that you'll notice
 
