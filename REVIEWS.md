@@ -68,3 +68,61 @@ in the program. README.md should leave these jobs to the tests, and the next com
 - Pulling off one of his tricks takes every trick off the students' waiting lie.
 - His shortened axis never reaches a chart that's the right way up.
 - Each record gets its figure in place of its date.
+
+## 2027-01-08, second review, at 1c9102a
+
+One small bug, in the chart's dates. The code is the same as at the review above, so its two bugs
+still stand. I looked where that one didn't, on the built page in Chromium.
+
+### What I tried
+
+- Where the drawing's text lands, in 1,666 states of 260 generated series, with seven styles of date,
+  on screens 320 to 1,920 pixels wide. No label overlapped another or was cut off, and the page never
+  scrolled sideways. I also read the shortened labels for a dozen sets of everyday dates.
+- Some 3,600 random steps with the morphs running, against a separate model of the tags, the controls
+  and the table. They included 206 links opened over other figures, and 239 returns to a waiting lie
+  after picking claims, watching, or pulling his cords. The lie always came back as it was left, and a
+  trick that was off kept its setting. Each of 133 watched combinations ended on its notebook score.
+- 19 odd starts for the axis, and links that were altered, oversized or had markup in a date.
+- Double clicks, cords dragged astray, the keyboard in his show, Copy link over plain HTTP, 31 saved
+  series on a phone, short laptop screens, forced colors, and 120 records on a slowed processor.
+
+### Bug
+
+**1. A shortened date can read as a different date, even on the honest chart.**
+- Input: enter these, at 1366 by 768.
+
+      Week of 2 June, 40
+      Week of 9 June, 52
+      Week of 16 June, 47
+      Week of 23 June, 61
+      Week of 30 June, 55
+
+- Right answer: the dates read 2, 9, 16, 23 and 30 June, whether in full or shortened. README.md lets
+  a crowded chart shorten long dates, "though never so that two look alike". This one has five bars,
+  and no owner would want the honest chart to show a date that wasn't entered.
+- What it did: "Week of 2 June", "Week of 9 June", "Week of…6 June", "Week of…3 June" and "Week of…0
+  June". The dots stand where a space would, so a class reads 2, 9, 6, 3 and 0 June. Likewise "Thursday
+  12 June" is "Thursda…2 June". With just two records, "Week of 2 June" and "Week of 12 June" are drawn
+  as "Week of 2 June" and "Week of…2 June", which do look alike. The caption gives the first and
+  last dates in full.
+
+### For the owner to decide
+
+These look deliberate, but could hurt a user.
+
+1. **The "real" change can be false for an ordinary published table, with no warning.** The editor
+   asks for the oldest first, and README.md says that records are evenly spaced in the order given.
+   Should the editor point these out?
+   - Newest first: "2024,150", "2023,120" and "2022,100" rose by half, and the real change is −33.3%.
+   - A last row of totals: 100, 120, 150 and then "Total,370" gives a real change of +270%, not +50%.
+   - Uneven dates: 10, 60, 61 and 62 for 1950, 2000, 2001 and 2002 rose by 1 a year throughout. The
+     honest chart shows a leap and then a plateau.
+2. **On a phone, an end bar's labels can sit on another bar.** At 360 pixels, enter "January 2025" to
+   "December 2025", with 1200000 for January, 2600000 for February, and the rest of about that size.
+   January's "1,200,000" is printed across February's bar, which has no figure of its own, and
+   "December 2025" is centered between October's and November's. Should a label that's moved in point
+   to its bar?
+3. **A typed American date is refused with advice that doesn't fit.** "Jan 5, 2026, 450" gets "Line 1
+   has more than two columns. Write 1200 rather than 1,200." It works with quotes around the date, but
+   nothing says so. Should the message?
