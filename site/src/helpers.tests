@@ -6,6 +6,13 @@ pub fn yearly(values: [Figure], first_year: Int = 2001) -> Series {
   Series { title: "Sales", unit: "crates", records }
 }
 
+// A series with these dates, which start again if there are more figures than that.
+pub fn dated(dates: [Text], values: [Figure]) -> Series {
+  records =
+    List.filled_by(values.size, i => Record { label: dates[i % dates.size], value: values[i] })
+  Series { title: "Sales", unit: "crates", records }
+}
+
 // Three years of months, too many to label, with a dip in the tenth and a spike in the eighteenth.
 pub fn crowded() -> Series {
   records = List.filled_by(36, i => {

@@ -1,8 +1,9 @@
+import codec
 import test_tabs { BrowserTab, css, open_tab, wait }
-import ./helpers { months, yearly }
+import ./helpers { dated, months, yearly }
 import ./reading {
-  build_for, cells, darker_marks, heights, keep, nose_growth, number_in, open_with, outlines,
-  readings, start_at, winning_lie,
+  build_for, cells, copied_address, darker_marks, heights, keep, nose_growth, number_in, open_with,
+  outlines, readings, start_at, winning_lie,
 }
 import ./samples
 
@@ -294,6 +295,54 @@ test "a running total that returns to zero has a line for each stretch" {
     "2007 to 2010: lowest −10, highest 2",
     "2012 to 2013: all 1",
   ]
+}
+
+test "when dates repeat, the tag and the table give positions, and the rest of the page doesn't" {
+  week: List<Text> = ["Mon", "Tue", "Wed", "Thu", "Fri", "Sat", "Sun"]
+  figures = dated(week, [
+    50, 52, 55, 53, 70, 90, 85, 51, 54, 57, 55, 72, 95, 88,
+    49, 50, 56, 54, 69, 93, 84, 52, 53, 58, 56, 73, 97, 90,
+  ])
+  tab = open_with(figures)
+  tab.click("Collapsing")
+  wait(16s)
+  expect tab.texts(css(".tag p"))[0] == "Shows only Sat (#6) to Mon (#15)."
+  expect listed(tab, 1) == [
+    "It hides 18 records:",
+    "Mon (#1) to Fri (#5): lowest 50, highest 70",
+    "Tue (#16) to Sun (#28): lowest 50, highest 97",
+  ]
+  expect cells(tab, "ledger", 1) == List.filled_by(28, i => "{week[i % 7]} (#{i + 1})")
+
+  expect tab.texts(css(".small-print")) == ["crates, Sat to Mon"]
+  expect tab.texts(css(".date")) == week[5..] + week + week[..1]
+  expect tab.stored(:local, "shelf")?.contains("#") == false
+  tab.click("Copy link")
+  expect codec.from_base64(copied_address(tab)[2..])?.has('#') == false
+  tab.click("Edit")
+  expect tab.value("Records").starts_with("Mon, 50\nTue, 52\n")
+}
+
+test "one repeated date gives every record its position, in the menus and on each tag" {
+  figures = dated(["Mon", "Tue", "Mon", "Tue", "Wed"], [10, 20, 30, 40, 50])
+  tab = build_for("Soaring", figures: figures)
+  names: List<Text> = ["Mon (#1)", "Tue (#2)", "Mon (#3)", "Tue (#4)", "Wed (#5)"]
+  expect tab.texts(css("option")) == names + names
+  keep(tab, "Tue (#2)", "Tue (#4)")
+  expect listed(tab, 1) == ["It hides 2 records:", "Mon (#1): 10", "Wed (#5): 50"]
+  start_at(tab, "25")
+  expect axis_tag(tab).starts_with("Resting, since Tue (#2) is 20.")
+  tab.click("Running total")
+  expect axis_tag(tab).starts_with("Resting, since the total at Tue (#2) is 20.")
+  expect listed(tab, 2) == ["It hides the figures of 2 records:", "Mon (#3): 30", "Tue (#4): 40"]
+
+  tab.click("Choose figures")
+  tab.click("Library visits (made up)")
+  tab.click("Soaring")
+  tab.click("Build your own lie")
+  keep(tab, "2019", "2022")
+  start_at(tab, "450")
+  expect not tab.has_text(css("main"), "#")
 }
 
 // Fails unless each of the one list's lines is below the last, and all of it shows in the window's
