@@ -1,7 +1,7 @@
 import json
 import test_tabs { BrowserTab, css, open_tab, wait }
 import ./helpers { Small, SmallFigures, small_series }
-import ./reading { cells, darker_marks, keep, open_with, outlines, readings, start_at }
+import ./reading { build_for, cells, darker_marks, keep, open_with, outlines, readings, start_at }
 
 with test_tabs
 
@@ -106,6 +106,44 @@ test "whatever a class does, the figures stay as entered and all that's hidden i
   wait(3s)
   expect outlines(tab) == drawn and readings(tab)[2] == "0"
   expect darker_marks(tab) == [0, entered.size - 1]
+}
+
+// Some of these look alike on a page, and one looks like a date that has been given its position.
+table Date   | typed: Text {
+  monday     | "Mon"
+  lower_case | "mon"
+  numbered   | "Mon (#1)"
+  week       | "Week 1"
+  wide_gap   | "Week  1"
+  no_break   | "Week\u{a0}1"
+}
+
+type Entries = List<(Date, Small)> where 4 <= it.size <= 12
+
+test "whatever the dates, each record has a name of its own, which the tags and menus use too" (
+  entries: Entries,
+) {
+  set_time_limit(120s)
+  var figures = small_series(entries.map(((_, number)) => number))
+  for i, (date, _) in entries { figures.records[i].label = date.typed }
+  tab = build_for("Soaring", figures: figures)
+  names = cells(tab, "ledger", 1)
+  expect Set.of(names).size == entries.size
+  expect tab.texts(css("option")) == names + names
+
+  first = if figures.records[1].value == 0 { 0 } else { 1 }
+  last = first + entries.size - 2
+  tab.type("Keep from", "{first}")
+  tab.type("Keep to", "{last}")
+  for button in ["Crop", "Running total"] { tab.click(button) }
+  start_at(tab, "1000")
+  lines = tab.texts(css(".tag p"))
+  expect lines[0] == "Shows only {names[first]} to {names[last]}."
+  expect tab.texts(css(".hidden-records li")) == unreadable_records(tab)
+
+  totals = cells(tab, "ledger", 3)
+  reasons = List.filled_by(names.size, i => "since the total at {names[i]} is {totals[i]}.")
+  expect reasons.any(reason => lines[lines.size - 1].contains(reason))
 }
 
 // The tab is hidden and shown by turns, for this many half seconds each.
