@@ -39,11 +39,21 @@ and while they build, their lie too.
   4 is drawn as 5, 0, 3, 3, 7, which hides the −5, the 0 and the 4. A mark that's drawn to scale isn't
   hidden, however small.
 
+## What records are called
+
+- **If any two records have the same date,** every record of that series is named by its date and its
+  position, counting from 1, as in "Mon (#8)". That goes for the tags, the crop's menus and the table.
+  Otherwise a record is named by its date alone.
+- **Dates are the same if they read the same,** so "May 1" with two spaces repeats "May 1" with one.
+  Invisible characters and how an accent was typed don't count either, but capitals do.
+- **The chart's dates and caption,** the editor, saved figures and links never have positions.
+- A crop's menu cuts a long name short while it's closed. Open, it has them all in full.
+
 ## Long lists on the tags
 
 - **A tag that hides eight records or fewer** has a label for each, such as "m36: 136".
 - **A tag that hides more** has a range for each stretch of hidden records, such as "m1 to m11: lowest
-  60, highest 111". Those are its first and last dates, and the lowest and highest figures that were
+  60, highest 111". Those are its first and last records, and the lowest and highest figures that were
   entered for it, never running totals. If the two are equal, it ends "all 100". A stretch of one
   record keeps its label.
 - **A stretch** is of records that are next to each other in the series, whatever their dates say. So
@@ -121,6 +131,12 @@ experimental model of a page.
 - Proved of the ranges: they cover just those same records, in order, and no two overlap or touch. A
   range's lowest and highest are the lowest and highest figures that were entered for its records.
 - Only tested: that a tag changes to ranges just when it hides more than eight records.
+
+**Every record can be told from every other** (series).
+- Proved: no two records of a series have the same name. Either each name is just its date, or each is
+  its date and its own position.
+- Only tested: that there are positions just when dates read the same, and that the tags, the menus and
+  the table give each record its own name.
 
 **His nose grows with the gap** (measure, act, nose).
 - Proved of the readings: the real and apparent ones are each right to the nearest tenth of a percent,

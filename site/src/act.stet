@@ -1,6 +1,6 @@
 // One performance: the tricks that the puppet or the students mean to play, and those that are on
 // the chart now.
-import ./chart { Chart, Crop, Mark, is_honest }
+import ./chart { Chart, Crop, is_honest }
 import ./lie { CropRefusal, Lie, crop_refusal }
 import ./measure { Effect, Gauge, Tenths }
 import ./rehearsal { Pitch, Rehearsal, Verdict, is_allowed, is_convincing, is_no_weaker, rehearse }
@@ -164,16 +164,19 @@ fn Act.axis_start(self) -> Figure? {
 // The students' tricks that are on, resting or not, and their settings.
 pub fn Act.lie_on_show(self) -> Lie { @lie.only(@worn) }
 
-// If the students' axis is resting, this is the lowest mark, which is in its way.
-pub fn Act.mark_in_the_way(self) -> Mark? {
+// If the students' axis is resting, the lowest mark is in its way. This is its index in the chart.
+pub fn Act.mark_in_the_way(self) -> Int? {
   spec is_moved = @is_building and (@worn.has(:shorten) or @worn.has(:stretch))
   claim (result is not none)
     == (is_moved and any mark in @chart().marks { mark.plotted <= @lie.axis_start })
-  claim if result is some(mark) { @chart().marks.has(mark) and mark.plotted <= @lie.axis_start }
+  claim if result is some(index) {
+    @chart().marks.get(index) is some(mark) and mark.plotted <= @lie.axis_start
+  }
 
   if not @is_building or not moves_the_start(@worn) { return none }
-  lowest = @chart().marks.min_by(mark => mark.plotted.units) else panic("a chart has a mark")
-  if lowest.plotted > @lie.axis_start { none } else { lowest }
+  values = @chart().marks.map(mark => mark.plotted.units)
+  lowest = values.min() else panic("a chart has a mark")
+  if lowest > @lie.axis_start.units { none } else { values.find(lowest) }
 }
 
 // What a shortened or stretched axis does to the chart, with the other tricks as they are.

@@ -56,7 +56,12 @@ view Method() {
 fn record_row(position: Int) -> RecordRow {
   record = show.current.series.records[position]
   plotted = show.chart.mark_at(position).map(mark => amount_text(mark.plotted))
-  RecordRow { position, date: record.label, entered: amount_text(record.value), plotted }
+  RecordRow {
+    position,
+    date: show.record_names[position],
+    entered: amount_text(record.value),
+    plotted,
+  }
 }
 
 view Ledger() {

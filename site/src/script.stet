@@ -96,7 +96,7 @@ pub fn small_print(act: Act) -> Text {
   parts.filter(part => part != "").join(", ")
 }
 
-pub fn dates_shown(chart: Chart) -> Text {
+fn dates_shown(chart: Chart) -> Text {
   "{chart.marks[0].record.label} to {chart.marks[chart.marks.size - 1].record.label}"
 }
 

@@ -16,6 +16,7 @@ const wait_between_tricks = 3.5s
 pub var current = first_act()
 pub var is_paused = false
 
+pub live record_names = @current.series.names()
 pub live chart = @current.chart()
 pub live gap = @current.gap()
 pub live darker_marks = @current.darker_marks()

@@ -1,10 +1,9 @@
 // A trick's tag, which says what the trick does and has a cord to pull it off by.
 import ./act { Act }
-import ./chart { Chart, Mark }
+import ./chart { Chart }
 import ./measure { Effect }
 import ./ranges { Range, buried, cropped }
-import ./script
-import ./series { Amount, Record, amount_text }
+import ./series { Amount, amount_text }
 import ./show
 import ./tricks { Trick }
 
@@ -22,18 +21,18 @@ pub view Tag(trick: Trick) {
     <li class="tag worn">
       <Cord trick={trick}/>
       <h3>{trick.title}</h3>
-      <p>{explanation(trick, show.current, show.chart)}</p>
+      <p>{explanation(trick, show.current, show.chart, show.record_names)}</p>
       if trick == :crop {
         <HiddenRecords
           lead="It hides"
-          records={show.chart.hidden}
+          count={show.chart.hidden.size}
           ranges={cropped(show.current.series, show.chart)}
         />
       }
       if trick == :total {
         <HiddenRecords
           lead="It hides the figures of"
-          records={show.chart.buried()}
+          count={show.chart.buried().size}
           ranges={buried(show.current.series, show.chart)}
         />
       }
@@ -43,14 +42,16 @@ pub view Tag(trick: Trick) {
   }
 }
 
-fn explanation(trick: Trick, act: Act, chart: Chart) -> Text {
+fn explanation(trick: Trick, act: Act, chart: Chart, names: [Text]) -> Text {
+  shown = names[chart.start..chart.start + chart.marks.size]
   low = amount_text(Amount.units(chart.axis.low))
   high = amount_text(Amount.units(chart.axis.high))
   match trick {
-    :crop => "Shows only {script.dates_shown(chart)}."
+    :crop => "Shows only {shown[0]} to {shown[shown.size - 1]}."
     :total => "Adds each figure to those shown before it."
     :flip => "Puts {high} at the bottom, so bigger figures look smaller. It hides no records."
-    :shorten | :stretch if act.mark_in_the_way() is some(mark) => why_it_rests(act, mark)
+    :shorten | :stretch if act.mark_in_the_way() is some(index) =>
+      why_it_rests(act, shown[index], chart.marks[index].plotted)
     :shorten if not chart.axis.is_shortened() =>
       "Does nothing just now, since a figure is too low to cut the axis under it."
     :shorten | :stretch =>
@@ -66,42 +67,39 @@ table promise(effect: Effect) -> Str {
   :unclear => ""
 }
 
-fn why_it_rests(act: Act, lowest: Mark) -> Text {
-  name = if act.worn.has(:total) {
-    "the total at {lowest.record.label}"
-  } else {
-    lowest.record.label
-  }
-
+fn why_it_rests(act: Act, name: Str, lowest: Amount) -> Text {
+  total = if act.worn.has(:total) { "the total at " } else { "" }
   start = amount_text(act.lie.axis_start)
-  "Resting, since {name} is {amount_text(lowest.plotted)}. It wakes when every mark is above {start}."
+  "Resting, since {total}{name} is {amount_text(lowest)}. It wakes when every mark is above {start}."
 }
 
-view HiddenRecords(lead: Str, records: [Record], ranges: [Range]) {
-  <p><strong>"{lead} {records.size.with_noun("record", "records")}:"</strong></p>
-  if records.size <= most_labels {
+view HiddenRecords(lead: Str, count: Int, ranges: [Range]) {
+  <p><strong>"{lead} {count.with_noun("record", "records")}:"</strong></p>
+  if count <= most_labels {
     <ul class="hidden-records" tabindex="0" aria-label="Hidden records">
-      for i, record in records key i { <RecordLabel record={record}/> }
+      for range in ranges key range.first {
+        for position in range.first..=range.last { <RecordLabel position={position}/> }
+      }
     </ul>
   } else {
     <ul class="hidden-records ranges" aria-label="Hidden records">
-      for i, range in ranges key i {
-        <RangeLine range={range} records={show.current.series.records}/>
-      }
+      for i, range in ranges key i { <RangeLine range={range}/> }
     </ul>
   }
 }
 
-view RecordLabel(record: Record) {
-  <li>"{record.label}: "<b>{amount_text(record.value)}</b></li>
+view RecordLabel(position: Size) {
+  record = show.current.series.records[position]
+
+  <li>"{show.record_names[position]}: "<b>{amount_text(record.value)}</b></li>
 }
 
-view RangeLine(range: Range, records: [Record]) {
+view RangeLine(range: Range) {
   if range.first == range.last {
-    <RecordLabel record={records[range.first]}/>
+    <RecordLabel position={range.first}/>
   } else {
     <li>
-      "{records[range.first].label} to {records[range.last].label}: "
+      "{show.record_names[range.first]} to {show.record_names[range.last]}: "
       if range.lowest == range.highest {
         "all "<b>{amount_text(range.lowest)}</b>
       } else {

@@ -48,8 +48,8 @@ view CropForm(series: Series) {
   }
 
   <form on.submit={submit()}>
-    <RecordPicker label="Keep from" series={series} position={edit @first}/>
-    <RecordPicker label="Keep to" series={series} position={edit @last}/>
+    <RecordPicker label="Keep from" position={edit @first}/>
+    <RecordPicker label="Keep to" position={edit @last}/>
     <button>"Crop"</button>
     if @refusal is some(reason) {
       <p class="refusal" role="alert">{advice(reason, series)}</p>
@@ -57,11 +57,11 @@ view CropForm(series: Series) {
   </form>
 }
 
-view RecordPicker(label: Str, series: Series, edit position: Size) {
+view RecordPicker(label: Str, edit position: Size) {
   <label>
     {label}
     <select aria-label={label} value={edit @position}>
-      for i, record in series.records key i { <option value={i}>{record.label}</option> }
+      for i, name in show.record_names key i { <option value={i}>{name}</option> }
     </select>
   </label>
 }
