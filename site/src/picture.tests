@@ -1,5 +1,5 @@
 import test_tabs { css, wait }
-import ./helpers { crowded }
+import ./helpers { crowded, dated }
 import ./reading { build_for, darker_marks, expect_clear_labels, open_with, readings, start_at }
 
 with test_tabs
@@ -24,6 +24,38 @@ test "dates don't run together, however wide their letters or narrow the screen"
     wait(2s)
     expect tab.count(css(".date")) >= 4
     expect_clear_labels(tab)
+  }
+}
+
+test "dates that all fit are written in full" {
+  set_time_limit(120s)
+  dates = [2, 9, 16, 23, 30].map(day => "Week of {day} June")
+  tab = open_with(dated(dates, [40, 52, 47, 61, 55]))
+  tab.resize(1366, 768)
+  wait(2s)
+  expect tab.texts(css(".date")) == dates
+  expect_clear_labels(tab)
+}
+
+test "a date that's shortened for a phone keeps its whole day" {
+  set_time_limit(120s)
+  tab = open_with(dated([12, 19, 26].map(day => "Thursday {day} June"), [40, 52, 47]))
+  tab.resize(360, 640)
+  wait(2s)
+  expect tab.texts(css(".date")) == ["Thursd…12 June", "Thursd…26 June"]
+  expect_clear_labels(tab)
+}
+
+test "a date that's wider than the chart doesn't lose a digit off its edge" {
+  set_time_limit(120s)
+  dates =
+    [1, 2].map(room => "The week of Wednesday 30 September in room {room} from 1000 until 1200")
+  tab = open_with(dated(dates + ["May"], [40, 52, 47]))
+  tab.resize(360, 640)
+  wait(2s)
+  picture = tab.bounding_box(css("figure svg"))
+  for date in tab.bounding_boxes(css(".date")) {
+    expect picture.x <= date.x and date.x + date.width <= picture.x + picture.width
   }
 }
 
