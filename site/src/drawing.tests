@@ -107,6 +107,56 @@ test "different dates get different labels, which don't overlap" (
   }
 }
 
+table Piece | text: Str {
+  letter    | "Q"
+  week      | "Week of"
+  month     | "September"
+  day       | "2"
+  later_day | "12"
+  year      | "2026"
+  decimal   | "10.5"
+  thousands | "1,200"
+  arabic    | "٢٠٢٦"
+  serial    | "202606121030451"
+}
+
+type Pieces = List<Piece> where 1 <= it.size <= 5
+type Phrases = List<Pieces> where 2 <= it.size <= 6
+
+// The numbers in a text that's made of those pieces, with their points and commas.
+fn numbers_in(text: Str) -> List<Text> {
+  var spaced = ""
+  for char in text.chars {
+    spaced.push_char(if char is 'a'..='z' | 'A'..='Z' | '-' | '…' { ' ' } else { char })
+  }
+
+  spaced.words().list().map(word => Text(word))
+}
+
+// The dots stand where a space would, so a reader can miss them.
+fn at_a_glance(text: Str) -> Text { text.replace("…", " ").words().list().join(" ") }
+
+test "no date is drawn with a number that it hasn't got, or like another, or short of its room" (
+  phrases: Phrases,
+) {
+  joint = each(" ", "-")
+  dates = phrases.map(pieces => pieces.map(piece => piece.text).join(joint))
+  area = Area { left: 0.0, top: 0.0, width: each(270.0, 620.0, 1500.0), height: 100.0 }
+  labels = area.place_dates(dates, evenly_spaced(dates.size))
+  for i, label in labels {
+    date = dates[label.index]
+    for number in numbers_in(label.text) { expect numbers_in(date).has(number) }
+    expect -6.01 <= label.x - label.width / 2.0 and label.x + label.width / 2.0 <= area.width + 8.0
+    for earlier in labels[..i] {
+      expect at_a_glance(earlier.text) != at_a_glance(label.text) or dates[earlier.index] == date
+    }
+  }
+
+  if dates.all(date => date_width(date) + 8.1 <= area.width / F64(dates.size)) {
+    expect labels.map(label => label.text) == dates
+  }
+}
+
 // This is far larger than any screen, so that rounding the coordinates hides next to nothing.
 const poster = Area { left: 0.0, top: 0.0, width: 200_000.0, height: 100_000.0 }
 
