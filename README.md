@@ -215,8 +215,14 @@ Everything else is at most tested, including the animation, the labels and what 
 - The remaining tricks are worked out afresh when one is pulled off, so the nose can grow when you
   expect it to shrink. Its ruler is compressed toward the far end.
 - A crowded chart labels only some of its marks, but always the darker ones. It leaves clear space
-  between its dates, and shortens long ones, though never so that two look alike. The table below it
-  has them all in full.
+  between its dates. The table below it has them all in full.
+- The chart's dates are written in full if they all fit, going by a generous guess at their widths.
+  Otherwise one of more than 14 characters loses its middle. Each number in it is kept whole or left
+  out. A number is a run of digits, in any script, with any points and commas between them, so one
+  that's spelled in letters can be cut like any other word.
+- If that would make different dates look alike, they lose only the words that they all start or end
+  with. They can then still be long, so fewer are drawn. One that's wider than the whole chart is
+  squeezed to fit, and may be too narrow to read.
 - Your figures are kept in your browser, one series for each title, and the page opens on the latest.
   Nothing is sent to a server. A link holds the figures themselves, and is the backup: a browser that's
   killed can lose the last minute's saves, and if its storage is damaged, the page opens with none and

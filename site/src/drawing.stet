@@ -1,4 +1,5 @@
 // Turns a frame's fractions into SVG coordinates, outlines and labels that fit.
+import unicode
 import ./frame { Frame, Shape, mix }
 
 // Roughly how wide and how tall one digit of a label is.
@@ -9,6 +10,9 @@ const line_height = 16.0
 const date_gap = 8.0
 const value_gap = 2.0
 const longest_label = 14
+
+// How far a label may reach past either side of the plot.
+const overhang = 6.0
 
 // The plot's place within the picture.
 pub data Area { left: F64, top: F64, width: F64, height: F64 }
@@ -43,7 +47,7 @@ fn Area.side(self, shape: Shape, shown: Frame, direction: F64) -> List<Text> {
 }
 
 // `index` says which of the chart's marks a label belongs to. `x` is its center, and `y` its foot.
-pub data Label { key index: Int, text: Text, x: F64, y: F64, width: F64 }
+pub data Label { key index: Int, text: Text, x: F64, y: F64, width: F64, is_squeezed: Bool = false }
 
 // The darker marks always get their figures, and the others get theirs where there's room.
 pub fn Area.place_values(
@@ -79,13 +83,22 @@ pub fn Area.place_values(
 pub fn Area.place_dates(self, dates: [Text], shapes: [Shape]) -> List<Label> {
   require dates.size == shapes.size and dates.size >= 2
 
-  texts = shortened(dates)
-  labels = List.filled_by(texts.size, index => {
-    width = date_width(texts[index])
-    Label { index, text: texts[index], x: @center(shapes[index], width), y: @y(0.0) + 21.0, width }
-  })
+  in_full = @date_labels(dates, shapes)
+  if in_full[1..].all(label => label.is_clear_of(in_full[label.index - 1], date_gap)) {
+    return in_full
+  }
 
-  @thin_out(labels, shapes, date_gap, [0])
+  @thin_out(@date_labels(shortened(dates), shapes), shapes, date_gap, [0])
+}
+
+// One that's wider than the plot is squeezed, or the picture's edge could cut through a number.
+fn Area.date_labels(self, texts: [Text], shapes: [Shape]) -> List<Label> {
+  List.filled_by(texts.size, index => {
+    needed = date_width(texts[index])
+    width = min(needed, @width + 2.0 * overhang)
+    (x, y) = (@center(shapes[index], width), @y(0.0) + 21.0)
+    Label { index, text: texts[index], x, y, width, is_squeezed: width < needed }
+  })
 }
 
 fn date_width(date: Str) -> F64 {
@@ -123,7 +136,7 @@ fn Area.thin_out(self, labels: [Label], shapes: [Shape], gap: F64, wanted: [Int]
 
 // A label near either edge is moved in, so that it isn't cut off.
 fn Area.center(self, shape: Shape, label_width: F64) -> F64 {
-  inset = label_width / 2.0 - 6.0
+  inset = label_width / 2.0 - overhang
   max(min(@x(shape.center), @x(1.0) - inset), @x(0.0) + inset)
 }
 
@@ -134,7 +147,10 @@ fn Label.is_clear_of(self, other: Label, gap: F64) -> Bool {
 // Shortens long dates, but never so that different ones look alike.
 fn shortened(dates: [Text]) -> List<Text> {
   short = dates.map(date => clipped(date))
-  if Set.of(short).size == Set.of(dates).size { short } else { without_shared_words(dates) }
+
+  // The dots are easily taken for a space, so they aren't enough to tell two dates apart.
+  looks = short.map(date => unicode.words(date.replace("…", " ")).join(" "))
+  if Set.of(looks).size == Set.of(dates).size { short } else { without_shared_words(dates) }
 }
 
 // Drops words that all the dates end or start with, until they fit or there are no more.
@@ -157,16 +173,39 @@ fn without_shared_words(dates: [Text]) -> List<Text> {
   kept.map(date => "{before}{date}{after}")
 }
 
-// A long date loses its middle, since its end is often the year.
+// A long date loses its middle, since its end is often the year. The end takes in the whole of a
+// number that it would cut, and the start leaves one out.
 fn clipped(date: Str) -> Text {
-  count = date.char_count()
-  if count <= longest_label { return date }
-  var kept = "", position = 0
-  for char in date.chars {
-    if position < longest_label / 2 or position > count - longest_label / 2 { kept.push_char(char) }
-    if position == longest_label / 2 { kept.add("…") }
-    position += 1
+  if date.char_count() <= longest_label { return date }
+  chars = date.chars.list()
+  var to = chars.size - (longest_label / 2 - 1)
+  while cuts_a_number(chars, to) { to -= 1 }
+  var from = max(longest_label - 1 - (chars.size - to), 0)
+  while cuts_a_number(chars, from) { from -= 1 }
+
+  var kept = ""
+  for position, char in chars {
+    if position < from or position >= to {
+      kept.push_char(char)
+    } else if position == from {
+      kept.add("…")
+    }
   }
 
   kept
 }
+
+// Whether a cut just before this position would fall within a number, such as 16, 10.5 or 1,200.
+fn cuts_a_number(chars: [Char], position: Int) -> Bool {
+  is_in_number(chars, position - 1) and is_in_number(chars, position)
+}
+
+fn is_in_number(chars: [Char], position: Int) -> Bool {
+  if chars.get(position) is some('.' | ',') {
+    is_digit(chars.get(position - 1)) and is_digit(chars.get(position + 1))
+  } else {
+    is_digit(chars.get(position))
+  }
+}
+
+fn is_digit(char: Char?) -> Bool { char is some(given) and unicode.is_digit(given) }

@@ -62,6 +62,11 @@ test "darker neighbors have their figures one above the other, with the taller's
 
 expect clipped("September 2026") == "September 2026"
 expect clipped("25 décembre 2026") == "25 déce…e 2026"
+expect clipped("Week of 16 June") == "Week o…16 June"
+expect clipped("March 12th of 2026") == "March …f 2026"
+expect clipped("Distance 1,200.25 km") == "Di…1,200.25 km"
+expect clipped("202606121030451") == "202606121030451"
+expect shortened(["Week of 2 June", "Week of Mon 2 June"]) == ["Week of 2…", "Week of Mon 2…"]
 
 expect shortened(["Week beginning 7 September 2026", "Week beginning 14 September 2026"])
   == ["…beginning 7…", "…beginning 14…"]
@@ -71,6 +76,12 @@ test "both ends of a long series are dated on a phone, in any alphabet" {
   area = Area { left: 0.0, top: 0.0, width: 290.0, height: 100.0 }
   expect area.place_dates(List.filled(6, date), evenly_spaced(6)).map(label => label.index)
     == [0, 5]
+}
+
+test "a long date among short ones is written in full, if its neighbors leave it room" {
+  dates: List<Text> = ["1", "2", "Thursday 12 June", "4", "5"]
+  area = Area { left: 0.0, top: 0.0, width: 400.0, height: 100.0 }
+  expect area.place_dates(dates, evenly_spaced(5)).map(label => label.text) == dates
 }
 
 table Word  | text: Str {

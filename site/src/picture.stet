@@ -87,7 +87,14 @@ view Labels(chart: Chart, darker: (Int, Int), shown: Frame, area: Area) {
   values = chart.marks.map(mark => amount_text(mark.plotted))
 
   for label in area.place_dates(chart.marks.map(mark => mark.record.label), shapes) {
-    <text class="date" x={label.x} y={label.y} opacity={shapes[label.index].presence}>
+    <text
+      class="date"
+      x={label.x}
+      y={label.y}
+      textLength={if label.is_squeezed { label.width }}
+      lengthAdjust="spacingAndGlyphs"
+      opacity={shapes[label.index].presence}
+    >
       {label.text}
     </text>
   }

@@ -167,6 +167,8 @@ test "long dates that differ only in the middle can be told apart on the chart" 
   tab.click("Enter your own")
   tab.paste("Records", "January 10, 2026\t4\nJanuary 20, 2026\t5\nJanuary 30, 2026\t6")
   tab.click("Draw the chart")
+  expect tab.texts(css(".date")) == ["January 10, 2026", "January 20, 2026", "January 30, 2026"]
+  tab.resize(360, 640)
   expect tab.texts(css(".date")) == ["January 10,…", "January 20,…", "January 30,…"]
 }
 
