@@ -131,6 +131,32 @@ test "a linked lie replaces theirs, and goes on playing if they leave it and com
   expect verdict(rival) == "Not convincing. Your −99.1% loses to his +67,968.8%."
 }
 
+test "a link to a lie plays again in the same tab, after the lie has been changed" {
+  address = link_to_lie(winning_lie())
+  rival = open_elsewhere(address)
+  wait(12s)
+  start_at(rival, "415")
+  expect verdict(rival) == "Convincing. Your −96.9% ties with his −96.9%."
+  rival.visit(address)
+  expect rival.count(css(".waiting")) == 3
+  wait(12s)
+  expect verdict(rival) == "Convincing. Your −99.1% beats his −96.9%."
+}
+
+test "a link to his show plays again in the same tab, after another claim has been picked" {
+  teacher = open_tab("/")
+  teacher.set_frame_rate(2)
+  teacher.click("Collapsing")
+  teacher.click("Copy link")
+  student = open_elsewhere(copied_address(teacher))
+  student.click("Soaring")
+  wait(12s)
+  expect readings(student)[1] == "+67,968.8%"
+  student.visit(copied_address(teacher))
+  wait(12s)
+  expect student.is_visible("Library visits: collapsing!") and readings(student)[1] == "−96.9%"
+}
+
 test "a link with a setting that would be refused is damaged" {
   sent = codec.from_base64(link_to_lie(winning_lie())[2..])?.utf8_lossy() else panic("it's base64")
   for (setting, altered) in [
