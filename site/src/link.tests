@@ -1,4 +1,4 @@
-import test_tabs { BrowserTab, css, open_tab, wait }
+import test_tabs { BrowserTab, css, open_tab, role, wait }
 import ./helpers { yearly }
 import ./reading {
   build_for, cells, copied_address, keep, outlines, readings, start_at, verdict, winning_lie,
@@ -155,6 +155,66 @@ test "a link to his show plays again in the same tab, after another claim has be
   student.visit(copied_address(teacher))
   wait(12s)
   expect student.is_visible("Library visits: collapsing!") and readings(student)[1] == "−96.9%"
+}
+
+const linked_lessons = [
+  Lesson { series: yearly([9, 5, 7, 8]), pitch: none },
+  Lesson { series: yearly([9, 5, 7, 8]), pitch: :collapsing },
+  Lesson { series: yearly([9, 5, 7, 8]), pitch: :soaring, lie: Lie {} },
+  Lesson { series: yearly([2, 6]), pitch: :steady, lie: Lie { axis_start: 1, is_totaled: true } },
+]
+
+type Linked = Int where 0 <= it < linked_lessons.size
+type Detour = sell(Pitch) | build | press | choose_figures | follow(Linked) | back | reload
+type Detours = List<Detour> where it.size <= 4
+
+fn address_of(linked: Linked) -> Text {
+  "/#{codec.base64_url(json.encode(linked_lessons[linked]))}"
+}
+
+fn take_detour(tab: BrowserTab, detour: Detour) {
+  match detour {
+    :sell(pitch) => tab.click(pitch.label)
+    :build => if tab.is_visible("Build your own lie") { tab.click("Build your own lie") }
+    :press => for button in ["Pause", "Next trick", "Inflated symbols"] {
+      if tab.count(role(:button, button)) > 0 { tab.click(button) }
+    }
+    :choose_figures => {
+      tab.click("Choose figures")
+      tab.click("Library visits (made up)")
+    }
+    :follow(linked) => tab.visit(address_of(linked))
+    :back => {
+      tab.visit(address_of(0))
+      tab.visit(address_of(3))
+      tab.back()
+    }
+    :reload => tab.reload()
+  }
+}
+
+// The claim, the tags and the words on the stage, as a link opens and then after each trick.
+fn performance(tab: BrowserTab) -> List<Text> {
+  parts = css(".claims [aria-pressed=true], .speech, figcaption, .reading, .scores, .rack")
+  var seen = tab.texts(parts)
+  while tab.is_visible("Next trick") {
+    tab.click("Next trick")
+    seen += tab.texts(parts)
+  }
+
+  seen
+}
+
+test "a link gives what it gave in a new tab, whatever has been done since" (
+  linked: Linked,
+  detours: Detours,
+) {
+  set_time_limit(120s)
+  tab = open_elsewhere(address_of(linked))
+  first = performance(tab)
+  for detour in detours { take_detour(tab, detour) }
+  tab.visit(address_of(linked))
+  expect performance(tab) == first
 }
 
 test "a link with a setting that would be refused is damaged" {
