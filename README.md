@@ -163,8 +163,8 @@ act, chart).
   same figures, as a link does, ends on the very same chart.
   It isn't proved to survive anything else in his show, such as pulling his cords.
 - Only tested: that a trick that's off keeps its setting while others are changed, and that other
-  figures clear the lie. So is the link itself: writing it, opening it, refusing a damaged one, and the
-  order in which its tricks play. REVIEWS.md has two bugs in opening links.
+  figures clear the lie. So is the link itself: writing it, opening it or opening it again,
+  refusing a damaged one, and the order in which its tricks play.
 
 **The verdict agrees with the apparent reading and his notebook** (act).
 - Proved: there's a verdict just while they build. Its scores are the apparent reading and the top
@@ -227,6 +227,8 @@ Everything else is at most tested, including the animation, the labels and what 
   Nothing is sent to a server. A link holds the figures themselves, and is the backup: a browser that's
   killed can lose the last minute's saves, and if its storage is damaged, the page opens with none and
   doesn't say why.
+- A link plays from the start each time that it's followed, even in a tab that already has it open. So
+  does a reload, until other figures are chosen.
 - The page asks before it throws away what you've typed, or saves over figures other than the ones
   that you opened with Edit.
 

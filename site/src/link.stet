@@ -30,11 +30,16 @@ fn decode(fragment: Str) -> Lesson? {
   linked
 }
 
+// Following the same link again doesn't change the address, but the browser still sends a popstate.
 task follow_link {
-  restart on router.fragment()
+  loop {
+    if router.fragment() != "" { open_link(router.fragment()) }
+    await Window.wait_for(["popstate"])
+  }
+}
 
-  if router.fragment() == "" { return }
-  linked = decode(router.fragment()) else {
+fn open_link(fragment: Str) {
+  linked = decode(fragment) else {
     toasts.show("That link is damaged. Ask for it again.", kind: :error, duration: 0s)
     return
   }
