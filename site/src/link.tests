@@ -143,6 +143,18 @@ test "a link to a lie plays again in the same tab, after the lie has been change
   expect verdict(rival) == "Convincing. Your −99.1% beats his −96.9%."
 }
 
+test "the warning about a link that was cut short stays until the whole link is opened" {
+  address = link_to_lie(winning_lie())
+  rival = open_elsewhere(address[..address.size - 20])
+  wait(1m)
+  expect rival.is_visible("That link is damaged. Ask for it again.")
+  rival.visit(address)
+  wait(1s)
+  expect not rival.is_visible("That link is damaged. Ask for it again.")
+  wait(12s)
+  expect readings(rival)[1] == "−99.1%"
+}
+
 test "a link to his show plays again in the same tab, after another claim has been picked" {
   teacher = open_tab("/")
   teacher.set_frame_rate(2)
