@@ -229,6 +229,25 @@ test "a link gives what it gave in a new tab, whatever has been done since" (
   expect performance(tab) == first
 }
 
+type Visit = whole(Linked) | cut_short(Linked) | dismiss
+type Visits = List<Visit> where it.size <= 6
+
+test "there's one warning if the latest link was damaged, and otherwise none" (visits: Visits) {
+  set_time_limit(120s)
+  tab = open_elsewhere("/")
+  for visit in visits {
+    match visit {
+      :whole(linked) => tab.visit(address_of(linked))
+      :cut_short(linked) => tab.visit(address_of(linked).first_bytes(50))
+      :dismiss => if tab.count(css(".toast")) > 0 { tab.click("Dismiss") }
+    }
+
+    wait(1s)
+    expect tab.count(css(".toast"), showing: "damaged")
+      == if visit is :cut_short(_) { 1 } else { 0 }
+  }
+}
+
 test "a link with a setting that would be refused is damaged" {
   sent = codec.from_base64(link_to_lie(winning_lie())[2..])?.utf8_lossy() else panic("it's base64")
   for (setting, altered) in [
