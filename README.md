@@ -228,7 +228,8 @@ Everything else is at most tested, including the animation, the labels and what 
   killed can lose the last minute's saves, and if its storage is damaged, the page opens with none and
   doesn't say why.
 - A link plays from the start each time that it's followed, even in a tab that already has it open. So
-  does a reload, until other figures are chosen.
+  does a reload, until other figures are chosen. The warning about a damaged link stays until it's
+  dismissed, or a good link opens.
 - The page asks before it throws away what you've typed, or saves over figures other than the ones
   that you opened with Edit.
 

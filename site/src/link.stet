@@ -40,13 +40,22 @@ task follow_link {
 
 fn open_link(fragment: Str) {
   linked = decode(fragment) else {
-    toasts.show("That link is damaged. Ask for it again.", kind: :error, duration: 0s)
+    warn_of_damage()
     return
   }
 
+  warn_of_damage.stop()
   show.open(linked.series)
   if linked.pitch is some(pitch) { show.sell(pitch) }
   if linked.lie is some(lie) { show.take_up(lie) }
+}
+
+// Only a toast with a button can be taken back, by stopping the action that waits on it.
+action warn_of_damage() {
+  restart if running
+
+  warning = "That link is damaged. Ask for it again."
+  _ = await toasts.show_with_button(warning, "OK", kind: :error, duration: 0s)
 }
 
 // Once other figures are on the stage, a reload shouldn't bring the link's back.
