@@ -1,10 +1,10 @@
 import test_tabs { BrowserTab, css, open_tab, wait }
-import ./helpers { Small, SmallFigures, small_series, yearly }
+import ./helpers { Small, SmallFigures, dated, small_series, yearly }
 import ./ink { ink_of, shows_change, shows_variation }
 import ./nose
 import ./reading {
-  build_for, cells, darker_marks, keep, nose_growth, open_with, outlines, readings, start_at,
-  verdict, winning_lie,
+  build_for, cells, darker_marks, heights, keep, mark_sizes, nose_growth, open_with, outlines,
+  readings, start_at, verdict, winning_lie,
 }
 import ./rehearsal { Pitch }
 import ./samples
@@ -212,6 +212,20 @@ test "their lie is judged by the current claim, and only while they build" {
   for switch in ["Inflated symbols", "Running total"] { tab.click(switch) }
   start_at(tab, "450")
   expect verdict(tab) == "Convincing. Your +6,018.2% loses to his +67,968.8%."
+}
+
+test "their axis under negative figures ends at the highest, so the bars can be seen" {
+  tab = build_for("Soaring", figures: dated(["a", "b", "c", "d"], [-1005, -1003, -1002, -1001]))
+  start_at(tab, "-1006")
+  wait(3s)
+  expect tab.texts(css(".tick")) == ["−1,006", "−1,005", "−1,004", "−1,003", "−1,002", "−1,001"]
+
+  // The plot is 248 tall.
+  expect heights(tab, 1) == [1, 3, 4, 5] and mark_sizes(tab)[3].1 == 248.0
+  expect verdict(tab) == "Convincing. Your +400% beats his +300.1%."
+
+  tab.click("Upside-down axis")
+  expect readings(tab)[1] == "−0.3%" and tab.has_text(css(".rack"), "Puts 500 at the bottom")
 }
 
 test "for holding steady, the lower score wins" {
