@@ -90,6 +90,15 @@ pub fn Act.chart(self) -> Chart {
     }
   }
 
+  // Wherever they start it, a chart that's the right way up never looks empty.
+  claim if @is_building and moves_the_start(@worn) and not @worn.has(:flip) {
+    if every mark in result.marks { mark.plotted > @lie.axis_start } {
+      any mark in result.marks {
+        2 * (mark.plotted.units - result.axis.base) >= result.axis.high - result.axis.low
+      }
+    }
+  }
+
   // Whoever is lying, no mark falls off the axis, or loses all of its height unless it plots a
   // zero.
   claim every mark in result.marks {

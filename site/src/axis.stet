@@ -60,6 +60,17 @@ pub fn fit(least: Int, most: Int, tricks: [Trick], start: Figure? = none) -> Axi
     result.low == given.units and (result.is_flipped or result.base == given.units)
   }
 
+  // If it's also the right way up, the tallest bar fills at least half of it. Any other axis
+  // reaches up to zero at least.
+  claim if start is some(given)
+      and given.units < least
+      and (tricks.has(:shorten) or tricks.has(:stretch))
+      and not result.is_flipped {
+    2 * (most - result.base) >= result.high - result.low
+  } else {
+    result.high >= 0
+  }
+
   is_flipped = tricks.has(:flip)
   is_shortened = start is none and tricks.has(:shorten) and least > 0
   is_stretched = start is none and tricks.has(:stretch)
