@@ -74,7 +74,8 @@ and while they build, their lie too.
   choice leaves the chart alone, and says why. Fewer than four records can't be cropped.
 - **The axis** starts exactly where they type, which can be any figure, with or without commas for
   thousands. Above 0 it's shortened, below 0 it's stretched, and 0 takes the trick off, tag and all.
-  Its other end is chosen as his is.
+  Its other end is chosen as his is, with one exception. If it starts below marks that are all
+  negative, and is the right way up, it ends at or just above the highest mark, and not at 0.
 - **The axis rests** unless every mark plots a number above its start, and the chart is then drawn
   without it. It still counts as a trick that's on, for the headline, the darker marks and the link.
 - **An axis's tag,** his too, says that differences look bigger only if the trick makes the apparent
@@ -155,7 +156,8 @@ act, chart).
   a crop or an axis's start leaves the other tricks that are on as they were. A crop is accepted
   exactly when it's within his limits, and one that's refused changes nothing. The axis starts at
   exactly the given figure if every mark is above it, and otherwise the chart is drawn without it.
-- Only tested: reading the typed start, the axis's other end, and what the tags promise.
+- Proved: if their axis isn't resting or upside down, the tallest bar fills at least half of it.
+- Only tested: reading the typed start, just where the axis ends, and what the tags promise.
 
 **Their lie waits as they left it, and its link gives the same chart** (act).
 - Proved: it comes back unchanged after one short visit to his show, in which a claim is picked, a

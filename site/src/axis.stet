@@ -90,7 +90,8 @@ pub fn fit(least: Int, most: Int, tricks: [Trick], start: Figure? = none) -> Axi
     min(least, 0)
   }
 
-  var top = max(max(most, 0), bottom + 1)
+  // An axis that starts just below negative figures would be nearly empty if it ran up to zero.
+  var top = if exact is not none and not is_flipped { most } else { max(max(most, 0), bottom + 1) }
   if is_flipped { top += max((top - bottom) / 4, 1) }
 
   step = round_step((top - bottom) / 6)

@@ -27,7 +27,7 @@ test "a start that's given is used exactly, and is labeled" {
   expect fit(425_000, 472_000, [:shorten], start: 419.999).ticks()
     == [419_999, 430_000, 440_000, 450_000, 460_000, 470_000, 480_000]
   axis = fit(-5000, -3000, [:stretch], start: -6.001)
-  expect (axis.height_of(-5000), axis.height_of(-3000), axis.high) == (1001, 3001, 0)
+  expect (axis.height_of(-5000), axis.height_of(-3000), axis.high) == (1001, 3001, -3000)
 }
 
 test "a start rests unless every value is above it" {
