@@ -235,6 +235,13 @@ Everything else is at most tested, including the animation, the labels and what 
 - The page asks before it throws away what you've typed, or saves over figures other than the ones
   that you opened with Edit.
 
+## Limits
+
+- "Jan USD1,200" is read as 200, dated "Jan USD1".
+- A table that's newest first, or has a "Total" row, is taken as given, without a warning.
+- A date with a comma needs quotes when commas separate the columns, as in `"Jan 5, 2026", 450`.
+- On a phone, an end bar's labels can reach over its neighbors.
+
 ## The code
 
 It's all in site/src.
