@@ -1,5 +1,6 @@
 import test_tabs { BrowserTab, css, open_tab, role, wait }
-import ./reading { copied_address, heights, nose_growth, readings }
+import ./driving { copied_address }
+import ./reading { heights, nose_growth, readings }
 
 with test_tabs
 

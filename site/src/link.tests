@@ -1,8 +1,7 @@
 import test_tabs { BrowserTab, css, open_tab, role, wait }
+import ./driving { build_for, copied_address, keep, start_at, winning_lie }
 import ./helpers { yearly }
-import ./reading {
-  build_for, cells, copied_address, keep, outlines, readings, start_at, verdict, winning_lie,
-}
+import ./reading { cells, outlines, readings, verdict }
 
 with test_tabs
 

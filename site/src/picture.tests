@@ -1,6 +1,7 @@
-import test_tabs { css, wait }
+import test_tabs { css, open_tab, wait }
+import ./driving { build_for, open_with, start_at }
 import ./helpers { crowded, dated }
-import ./reading { build_for, darker_marks, expect_clear_labels, open_with, readings, start_at }
+import ./reading { darker_marks, expect_clear_labels, readings }
 
 with test_tabs
 
@@ -44,6 +45,16 @@ test "a date that's shortened for a phone keeps its whole day" {
   wait(2s)
   expect tab.texts(css(".date")) == ["Thursd…12 June", "Thursd…26 June"]
   expect_clear_labels(tab)
+}
+
+test "long dates that differ only in the middle can be told apart on the chart" {
+  tab = open_tab("/")
+  tab.click("Enter your own")
+  tab.paste("Records", "January 10, 2026\t4\nJanuary 20, 2026\t5\nJanuary 30, 2026\t6")
+  tab.click("Draw the chart")
+  expect tab.texts(css(".date")) == ["January 10, 2026", "January 20, 2026", "January 30, 2026"]
+  tab.resize(360, 640)
+  expect tab.texts(css(".date")) == ["January 10,…", "January 20,…", "January 30,…"]
 }
 
 test "a date that's wider than the chart doesn't lose a digit off its edge" {

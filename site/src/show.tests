@@ -1,7 +1,8 @@
 import json
 import test_tabs { BrowserTab, css, open_tab, wait }
+import ./driving { build_for, keep, open_with, start_at }
 import ./helpers { Small, SmallFigures, small_series }
-import ./reading { build_for, cells, darker_marks, keep, open_with, outlines, readings, start_at }
+import ./reading { cells, darker_marks, outlines, readings }
 
 with test_tabs
 

@@ -1,10 +1,10 @@
-import test_tabs { BrowserTab, css, open_tab, wait }
+import test_tabs { BrowserTab, css, wait }
+import ./driving { build_for, keep, open_with, start_at, winning_lie }
 import ./helpers { Small, SmallFigures, dated, small_series, yearly }
 import ./ink { ink_of, shows_change, shows_variation }
 import ./nose
 import ./reading {
-  build_for, cells, darker_marks, heights, keep, mark_sizes, nose_growth, open_with, outlines,
-  readings, start_at, verdict, winning_lie,
+  cells, darker_marks, heights, mark_sizes, nose_growth, outlines, readings, verdict,
 }
 import ./rehearsal { Pitch }
 import ./samples
@@ -160,16 +160,6 @@ test "the largest possible totals are drawn and measured in a browser too" {
   tab.click("Watch Running total + Stretched axis + Inflated symbols")
   finish_show(tab)
   expect_stage_to_agree_with_readings(tab)
-}
-
-test "long dates that differ only in the middle can be told apart on the chart" {
-  tab = open_tab("/")
-  tab.click("Enter your own")
-  tab.paste("Records", "January 10, 2026\t4\nJanuary 20, 2026\t5\nJanuary 30, 2026\t6")
-  tab.click("Draw the chart")
-  expect tab.texts(css(".date")) == ["January 10, 2026", "January 20, 2026", "January 30, 2026"]
-  tab.resize(360, 640)
-  expect tab.texts(css(".date")) == ["January 10,…", "January 20,…", "January 30,…"]
 }
 
 test "the verdict and his reaction follow their lie, and his notebook doesn't" {

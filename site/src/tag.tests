@@ -1,10 +1,8 @@
 import codec
 import test_tabs { BrowserTab, css, open_tab, wait }
+import ./driving { build_for, copied_address, keep, open_with, start_at, winning_lie }
 import ./helpers { dated, months, yearly }
-import ./reading {
-  build_for, cells, copied_address, darker_marks, heights, keep, nose_growth, number_in, open_with,
-  outlines, readings, start_at, winning_lie,
-}
+import ./reading { cells, darker_marks, heights, nose_growth, number_in, outlines, readings }
 import ./samples
 
 with test_tabs

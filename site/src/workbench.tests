@@ -1,8 +1,7 @@
 import test_tabs { BrowserTab, css, open_tab, role, wait }
+import ./driving { build_for, keep, start_at, winning_lie }
 import ./helpers { yearly }
-import ./reading {
-  build_for, cells, heights, keep, nose_growth, outlines, readings, start_at, winning_lie,
-}
+import ./reading { cells, heights, nose_growth, outlines, readings }
 
 with test_tabs
 
