@@ -1,14 +1,8 @@
 import test_tabs { BrowserTab, css, open_tab, role, wait }
-import ./driving { copied_address }
+import ./driving { choose, copy_link, enter, fill_in }
 import ./reading { heights, nose_growth, readings }
 
 with test_tabs
-
-fn fill_in(tab: BrowserTab, title: Str, lines: Str) {
-  tab.click("Enter your own")
-  tab.type("Title", title)
-  tab.type("Records", lines)
-}
 
 fn edit_to(tab: BrowserTab, lines: Str) {
   tab.click("Edit")
@@ -16,17 +10,11 @@ fn edit_to(tab: BrowserTab, lines: Str) {
   tab.click("Draw the chart")
 }
 
-fn choose(tab: BrowserTab, item: Str) {
-  tab.click("Choose figures")
-  tab.click(item)
-}
-
 test "figures entered in mid show end the show, and are still there after a reload" {
   tab = open_tab("/")
   tab.click("Soaring")
   wait(2.5s)
-  fill_in(tab, "Cones", "May, 120\nJune, -30\nJuly, 90.5")
-  tab.click("Draw the chart")
+  enter(tab, "Cones", "May, 120\nJune, -30\nJuly, 90.5")
   wait(10s)
   expect readings(tab) == ["−24.6%", "−24.6%", "0"] and nose_growth(tab) == 0.0
   expect heights(tab, 240) == [240, 60, 181]
@@ -94,7 +82,7 @@ test "the editor asks just when something that was typed would be lost" {
   interruption = Interruption.all[each(0..Interruption.all.size)]
   field: Str? = each(none, "Title", "Unit", "Records")
   tab = open_tab("/")
-  tab.click("Copy link")
+  address = copy_link(tab)
   tab.click(each("Enter your own", "Edit"))
   if field is some(name) { tab.type(name, "An hour’s work") }
 
@@ -103,7 +91,7 @@ test "the editor asks just when something that was typed would be lost" {
     :cancel => tab.click("Cancel")
     :reload => tab.reload()
     :leave => tab.visit("/?elsewhere")
-    :follow_link => tab.visit(copied_address(tab))
+    :follow_link => tab.visit(address)
     :open_file => open_file(tab, "May,4\nJune,5")
   }
 
@@ -144,25 +132,21 @@ test "a heading with digits in it is skipped with a notice, from a file or a pas
 
 test "saved figures can be chosen beside the samples, forgotten, and brought back" {
   tab = open_tab("/")
-  fill_in(tab, "Cones", "May, 4\nJune, 6")
-  tab.click("Draw the chart")
-  tab.click("Choose figures")
-  tab.click("Forget “Cones”")
+  enter(tab, "Cones", "May, 4\nJune, 6")
+  choose(tab, "Forget “Cones”")
   tab.click("Choose figures")
   expect not tab.is_visible("Cones (yours)")
   tab.click("Bicycle thefts (made up)")
   expect readings(tab)[0] == "−40%"
   tab.click("Undo")
-  tab.click("Choose figures")
-  tab.click("Cones (yours)")
+  choose(tab, "Cones (yours)")
   expect readings(tab)[0] == "+50%"
 }
 
 test "saving or forgetting one series leaves the others as they were" {
   tab = open_tab("/")
   for (title, last) in [("Cones", 6), ("Tubs", 5), ("Lollies", 3), ("Cones", 8)] {
-    fill_in(tab, title, "May, 4\nJune, {last}")
-    tab.click("Draw the chart")
+    enter(tab, title, "May, 4\nJune, {last}")
   }
 
   tab.click("Replace")
@@ -180,8 +164,7 @@ test "saving or forgetting one series leaves the others as they were" {
 test "figures are drawn even if they can't be saved" {
   tab = open_tab("/")
   tab.set_storage_full(true)
-  fill_in(tab, "Cones", "May, 4\nJune, 6")
-  tab.click("Draw the chart")
+  enter(tab, "Cones", "May, 4\nJune, 6")
   expect readings(tab)[0] == "+50%"
 }
 
@@ -198,9 +181,7 @@ test "the longest series can be performed, and all that's hidden is listed" {
   tab = open_tab("/")
   tab.set_frame_rate(10)
   lines = List.filled_by(120, i => "{1900 + i}, {1_000_000_000 + i * i * 991_731}")
-  tab.click("Enter your own")
-  tab.paste("Records", lines.join("\n"))
-  tab.click("Draw the chart")
+  enter(tab, "", lines.join("\n"), pasted: true)
   tab.click("Soaring")
   wait(11s)
   expect tab.count(css(".mark")) == 120
@@ -213,12 +194,9 @@ test "the longest series can be performed, and all that's hidden is listed" {
 
 test "a late Undo doesn't replace newer figures that have the same title" {
   tab = open_tab("/")
-  fill_in(tab, "Cones", "May, 4\nJune, 6")
-  tab.click("Draw the chart")
-  tab.click("Choose figures")
-  tab.click("Forget “Cones”")
-  fill_in(tab, "Cones", "May, 4\nJune, 8")
-  tab.click("Draw the chart")
+  enter(tab, "Cones", "May, 4\nJune, 6")
+  choose(tab, "Forget “Cones”")
+  enter(tab, "Cones", "May, 4\nJune, 8")
   tab.click("Undo")
   tab.reload()
   expect readings(tab)[0] == "+100%"
@@ -226,10 +204,7 @@ test "a late Undo doesn't replace newer figures that have the same title" {
 
 test "a second untitled series doesn't erase the first without asking" {
   tab = open_tab("/")
-  for last in [6, 8] {
-    fill_in(tab, "", "May, 4\nJune, {last}")
-    tab.click("Draw the chart")
-  }
+  for last in [6, 8] { enter(tab, "", "May, 4\nJune, {last}") }
 
   expect readings(open_tab("/"))[0] == "+50%"
   tab.click("Keep it")
@@ -242,11 +217,9 @@ test "a second untitled series doesn't erase the first without asking" {
 
 test "a late Undo offers to replace newer figures, rather than doing nothing" {
   tab = open_tab("/")
-  fill_in(tab, "Cones", "May, 4\nJune, 6")
-  tab.click("Draw the chart")
+  enter(tab, "Cones", "May, 4\nJune, 6")
   choose(tab, "Forget “Cones”")
-  fill_in(tab, "Cones", "May, 4\nJune, 8")
-  tab.click("Draw the chart")
+  enter(tab, "Cones", "May, 4\nJune, 8")
   tab.click("Undo")
   expect tab.is_visible("Replace your saved “Cones”?")
   tab.click("Replace")
@@ -256,8 +229,7 @@ test "a late Undo offers to replace newer figures, rather than doing nothing" {
 
 test "an edit is saved without a question, unless it would lose another tab's" {
   tab = open_tab("/")
-  fill_in(tab, "Cones", "May, 4\nJune, 6")
-  tab.click("Draw the chart")
+  enter(tab, "Cones", "May, 4\nJune, 6")
   stale = open_tab("/")
   edit_to(tab, "May, 4\nJune, 8")
   edit_to(stale, "May, 4\nJune, 5")

@@ -1,41 +1,37 @@
 import test_tabs { BrowserTab, css, open_tab, role, wait }
-import ./driving { build_for, copied_address, keep, start_at, winning_lie }
+import ./driving { build_for, choose, copy_link, enter, keep, start_at, winning_lie }
 import ./helpers { yearly }
 import ./reading { cells, outlines, readings, verdict }
 
 with test_tabs
 
-fn copied_link(tab: BrowserTab) -> Text {
-  tab.click("Enter your own")
-  tab.type("Title", "Café #1 & co")
-  tab.type("Records", "May, 10\nJune, 8")
-  tab.click("Draw the chart")
-  tab.click("Soaring")
-  tab.click("Copy link")
-  copied_address(tab)
+// The title has characters that mean something in an address.
+fn link_to_cafe_show(teacher: BrowserTab) -> Text {
+  enter(teacher, "Café #1 & co", "May, 10\nJune, 8")
+  teacher.click("Soaring")
+  copy_link(teacher)
 }
 
 test "a link performs the teacher's figures and claim on a student's device" {
   teacher = open_tab("/")
-  student = open_tab(copied_link(teacher), browser: "phone")
+  student = open_tab(link_to_cafe_show(teacher), browser: "phone")
   wait(10s)
   expect student.is_visible("Café #1 & co: soaring!")
   expect readings(student) == readings(teacher) and readings(student)[0] == "−20%"
 }
 
 test "a reload keeps a link's figures, until others are chosen" {
-  student = open_tab(copied_link(open_tab("/")), browser: "phone")
+  student = open_tab(link_to_cafe_show(open_tab("/")), browser: "phone")
   student.reload()
   expect student.is_visible("Café #1 & co")
-  student.click("Choose figures")
-  student.click("Library visits (made up)")
+  choose(student, "Library visits (made up)")
   student.reload()
   expect student.is_visible("Library visits")
 }
 
 test "a link works in a tab that's already open" {
   student = open_tab("/", browser: "phone")
-  student.visit(copied_link(open_tab("/")))
+  student.visit(link_to_cafe_show(open_tab("/")))
   expect student.is_visible("Café #1 & co")
 }
 
@@ -54,14 +50,9 @@ test "a link's figures are taken exactly, or else refused" {
 }
 
 test "a link that was cut short says so" {
-  student = open_tab(copied_link(open_tab("/")).first_bytes(50), browser: "phone")
+  student = open_tab(link_to_cafe_show(open_tab("/")).first_bytes(50), browser: "phone")
   expect student.is_visible("That link is damaged. Ask for it again.")
   expect student.is_visible("Library visits")
-}
-
-fn link_to_lie(tab: BrowserTab) -> Text {
-  tab.click("Copy link")
-  copied_address(tab)
 }
 
 fn open_elsewhere(address: Str) -> BrowserTab {
@@ -78,7 +69,7 @@ test "a link plays the tricks that were on in his order, and leaves them ready t
   author.click("Running total")
   author.click("Pull off Running total")
 
-  rival = open_elsewhere(link_to_lie(author))
+  rival = open_elsewhere(copy_link(author))
   titles: List<Text> = ["Cropped dates", "Shortened axis", "Inflated symbols"]
   for played in 0..=3 {
     expect rival.texts(css(".tag h3")) == titles[..played]
@@ -97,7 +88,7 @@ test "a link plays the tricks that were on in his order, and leaves them ready t
 test "a link carries a resting axis, but not the setting of a trick that's off" {
   author = winning_lie()
   author.click("Pull off Cropped dates")
-  rival = open_elsewhere(link_to_lie(author))
+  rival = open_elsewhere(copy_link(author))
   wait(10s)
   expect rival.texts(css(".tag h3")) == ["Shortened axis", "Inflated symbols"]
   expect rival.has_text(css(".rack"), "Resting") and outlines(rival) == outlines(author)
@@ -109,7 +100,7 @@ test "a link is to their chart while they build, however honest, and otherwise t
   is_building = each(true, false)
   author = if is_building { build_for("Collapsing") } else { winning_lie() }
   if not is_building { author.click("Collapsing") }
-  rival = open_elsewhere(link_to_lie(author))
+  rival = open_elsewhere(copy_link(author))
   wait(12s)
   expect readings(rival)[1] == if is_building { "+25%" } else { "−96.9%" }
   rival.click("Build your own lie")
@@ -117,7 +108,7 @@ test "a link is to their chart while they build, however honest, and otherwise t
 }
 
 test "a linked lie replaces theirs, and goes on playing if they leave it and come back" {
-  address = link_to_lie(winning_lie())
+  address = copy_link(winning_lie())
   rival = build_for("Soaring")
   rival.click("Running total")
   rival.visit(address)
@@ -131,7 +122,7 @@ test "a linked lie replaces theirs, and goes on playing if they leave it and com
 }
 
 test "a link to a lie plays again in the same tab, after the lie has been changed" {
-  address = link_to_lie(winning_lie())
+  address = copy_link(winning_lie())
   rival = open_elsewhere(address)
   wait(12s)
   start_at(rival, "415")
@@ -143,7 +134,7 @@ test "a link to a lie plays again in the same tab, after the lie has been change
 }
 
 test "the warning about a link that was cut short stays until the whole link is opened" {
-  address = link_to_lie(winning_lie())
+  address = copy_link(winning_lie())
   rival = open_elsewhere(address[..address.size - 20])
   wait(1m)
   expect rival.is_visible("That link is damaged. Ask for it again.")
@@ -158,12 +149,12 @@ test "a link to his show plays again in the same tab, after another claim has be
   teacher = open_tab("/")
   teacher.set_frame_rate(2)
   teacher.click("Collapsing")
-  teacher.click("Copy link")
-  student = open_elsewhere(copied_address(teacher))
+  address = copy_link(teacher)
+  student = open_elsewhere(address)
   student.click("Soaring")
   wait(12s)
   expect readings(student)[1] == "+67,968.8%"
-  student.visit(copied_address(teacher))
+  student.visit(address)
   wait(12s)
   expect student.is_visible("Library visits: collapsing!") and readings(student)[1] == "−96.9%"
 }
@@ -190,10 +181,7 @@ fn take_detour(tab: BrowserTab, detour: Detour) {
     :press => for button in ["Pause", "Next trick", "Inflated symbols"] {
       if tab.count(role(:button, button)) > 0 { tab.click(button) }
     }
-    :choose_figures => {
-      tab.click("Choose figures")
-      tab.click("Library visits (made up)")
-    }
+    :choose_figures => choose(tab, "Library visits (made up)")
     :follow(linked) => tab.visit(address_of(linked))
     :back => {
       tab.visit(address_of(0))
@@ -248,7 +236,7 @@ test "there's one warning if the latest link was damaged, and otherwise none" (v
 }
 
 test "a link with a setting that would be refused is damaged" {
-  sent = codec.from_base64(link_to_lie(winning_lie())[2..])?.utf8_lossy() else panic("it's base64")
+  sent = codec.from_base64(copy_link(winning_lie())[2..])?.utf8_lossy() else panic("it's base64")
   for (setting, altered) in [
     (`"from":4,"to":8`, `"from":3,"to":6`),
     (`"from":4,"to":8`, `"from":0,"to":12`),
@@ -292,7 +280,7 @@ test "the largest lie is measured, and survives its link" {
 
   // The first balloon is 0.001 tall, and the last is 11,800,000,000,000,001 times that.
   expect readings(author)[1] == "+13,924,000,000,000,002,360,000,000,000,000,000%"
-  rival = open_elsewhere(link_to_lie(author))
+  rival = open_elsewhere(copy_link(author))
   wait(16s)
   expect readings(rival) == readings(author) and outlines(rival) == outlines(author)
 

@@ -1,5 +1,5 @@
 import test_tabs { css, open_tab, wait }
-import ./driving { build_for, open_with, start_at }
+import ./driving { build_for, enter, open_with, start_at }
 import ./helpers { crowded, dated }
 import ./reading { darker_marks, expect_clear_labels, readings }
 
@@ -49,9 +49,7 @@ test "a date that's shortened for a phone keeps its whole day" {
 
 test "long dates that differ only in the middle can be told apart on the chart" {
   tab = open_tab("/")
-  tab.click("Enter your own")
-  tab.paste("Records", "January 10, 2026\t4\nJanuary 20, 2026\t5\nJanuary 30, 2026\t6")
-  tab.click("Draw the chart")
+  enter(tab, "", "January 10, 2026\t4\nJanuary 20, 2026\t5\nJanuary 30, 2026\t6", pasted: true)
   expect tab.texts(css(".date")) == ["January 10, 2026", "January 20, 2026", "January 30, 2026"]
   tab.resize(360, 640)
   expect tab.texts(css(".date")) == ["January 10,…", "January 20,…", "January 30,…"]

@@ -102,6 +102,7 @@ test "whatever a class does, the figures stay as entered and all that's hidden i
     expect tab.texts(css(".hidden-records li")) == unreadable_records(tab)
   }
 
+  // Unlike `finish_show`, this doesn't wait, so the cords are pulled in mid morph.
   while tab.is_visible("Next trick") { tab.click("Next trick") }
   for title in tab.texts(css(".worn h3")) { tab.click("Pull off {title}") }
   wait(3s)

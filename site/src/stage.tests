@@ -1,5 +1,5 @@
 import test_tabs { BrowserTab, css, wait }
-import ./driving { build_for, keep, open_with, start_at, winning_lie }
+import ./driving { after_selling, build_for, finish_show, keep, open_with, start_at, winning_lie }
 import ./helpers { Small, SmallFigures, dated, small_series, yearly }
 import ./ink { ink_of, shows_change, shows_variation }
 import ./nose
@@ -16,11 +16,6 @@ with test_tabs
 fn number(reading: Str) -> F64 {
   reading.replace("−", "-").replace(",", "").replace("%", "").to_float()
     else panic("that isn't a number")
-}
-
-fn finish_show(tab: BrowserTab) {
-  while tab.is_visible("Next trick") { tab.click("Next trick") }
-  wait(3s)
 }
 
 fn expect_stage_to_agree_with_readings(tab: BrowserTab) {
@@ -79,9 +74,8 @@ test "the drawing, the readings, the nose and the notebook agree on any combinat
 }
 
 test "his nose measures the spike that he hides to sell holding steady" {
-  tab = open_with(yearly([2.5, 1.8, 0.9, 2.6, 9.1, 7.3, 2.5], first_year: 2018))
-  tab.click("Holding steady")
-  finish_show(tab)
+  figures = yearly([2.5, 1.8, 0.9, 2.6, 9.1, 7.3, 2.5], first_year: 2018)
+  tab = after_selling("Holding steady", figures: figures)
   expect tab.texts(css(".worn h3")) == ["Cropped dates", "Running total", "Stretched axis"]
   expect tab.texts(css(".date")) == ["2018", "2019", "2020"]
   expect readings(tab) == ["90.1%", "4.1%", "86"] and darker_marks(tab) == [0, 2]
@@ -102,9 +96,7 @@ test "his nose measures the spike that he hides to sell holding steady" {
 }
 
 test "a hump between equal ends is measured by its variation, until another claim is picked" {
-  tab = open_with(yearly([100, 200, 100]))
-  tab.click("Holding steady")
-  finish_show(tab)
+  tab = after_selling("Holding steady", figures: yearly([100, 200, 100]))
   expect tab.texts(css(".worn h3")) == ["Stretched axis"]
   expect readings(tab) == ["50%", "4.5%", "45.5"] and darker_marks(tab) == [0, 1]
   expect tab.texts(css(".stage dt")) == ["Real variation", "Apparent variation", "Nose"]
@@ -127,9 +119,7 @@ test "a hump between equal ends is measured by its variation, until another clai
 }
 
 test "figures on both sides of zero vary by more than 100%" {
-  tab = open_with(yearly([50, -50, 50]))
-  tab.click("Holding steady")
-  finish_show(tab)
+  tab = after_selling("Holding steady", figures: yearly([50, -50, 50]))
   expect tab.texts(css(".worn h3")) == ["Running total", "Stretched axis"]
   expect readings(tab) == ["200%", "9.1%", "190.9"]
   tab.click("Pull off Stretched axis")

@@ -1,19 +1,13 @@
 import codec
 import test_tabs { BrowserTab, css, open_tab, wait }
-import ./driving { build_for, copied_address, keep, open_with, start_at, winning_lie }
+import ./driving {
+  after_selling, build_for, choose, copy_link, enter, finish_show, keep, start_at, winning_lie,
+}
 import ./helpers { dated, months, yearly }
 import ./reading { cells, darker_marks, heights, nose_growth, number_in, outlines, readings }
 import ./samples
 
 with test_tabs
-
-fn after_selling(pitch: Str) -> BrowserTab {
-  tab = open_tab("/")
-  tab.set_frame_rate(10)
-  tab.click(pitch)
-  wait(12s)
-  tab
-}
 
 test "the crop's tag lists exactly the records that it hides, and only while it's on" {
   tab = after_selling("Collapsing")
@@ -105,9 +99,7 @@ test "a running total lists the figures that it buries, apart from those that we
 test "a running total through zero lists the rows of the ledger whose two figures differ" {
   tab = open_tab("/")
   tab.set_frame_rate(10)
-  tab.click("Enter your own")
-  tab.type("Records", "May, 5\nJune, -5\nJuly, 3\nAug, 0\nSep, 4")
-  tab.click("Draw the chart")
+  enter(tab, "", "May, 5\nJune, -5\nJuly, 3\nAug, 0\nSep, 4")
   tab.click("Soaring")
   tab.click("Watch Running total")
   wait(4s)
@@ -120,9 +112,7 @@ test "a running total through zero lists the rows of the ledger whose two figure
 test "an axis that's both upside down and shortened has each end named on the right tag" {
   tab = open_tab("/")
   tab.set_frame_rate(10)
-  tab.click("Enter your own")
-  tab.type("Records", "May, 100\nJune, 110\nJuly, 120")
-  tab.click("Draw the chart")
+  enter(tab, "", "May, 100\nJune, 110\nJuly, 120")
   tab.click("Collapsing")
   tab.click("Watch Upside-down axis + Shortened axis")
   wait(8s)
@@ -205,15 +195,8 @@ fn listed(tab: BrowserTab, place: Int) -> List<Text> {
   tab.texts(css(".tag:nth-child({place}) :is(strong, li)"))
 }
 
-fn after_selling_the_months(pitch: Str) -> BrowserTab {
-  tab = open_with(months())
-  tab.click(pitch)
-  wait(16s)
-  tab
-}
-
 test "a crop that hides many records gives a range for each side, and the table has them all" {
-  tab = after_selling_the_months("Collapsing")
+  tab = after_selling("Collapsing", figures: months())
   expect readings(tab)[1] == "−94.7%"
   expect listed(tab, 1) == [
     "It hides 24 records:",
@@ -225,7 +208,7 @@ test "a crop that hides many records gives a range for each side, and the table 
 }
 
 test "a stretch of one record keeps its label" {
-  tab = after_selling_the_months("Holding steady")
+  tab = after_selling("Holding steady", figures: months())
   expect listed(tab, 1) == ["It hides 24 records:", "m1 to m23: lowest 60, highest 260", "m36: 136"]
 }
 
@@ -264,7 +247,7 @@ test "the library's running total has a range, and its crop still has labels" {
   expect listed(tab, 1)
     == ["It hides the figures of 11 records:", "2016 to 2026: lowest 418, highest 500"]
   tab.click("Collapsing")
-  wait(12s)
+  finish_show(tab)
   expect listed(tab, 1) == [
     "It hides 8 records:", "2015: 400", "2016: 418", "2017: 431", "2018: 455",
     "2023: 452", "2024: 476", "2025: 490", "2026: 500",
@@ -301,9 +284,7 @@ test "when dates repeat, the tag and the table give positions, and the rest of t
     50, 52, 55, 53, 70, 90, 85, 51, 54, 57, 55, 72, 95, 88,
     49, 50, 56, 54, 69, 93, 84, 52, 53, 58, 56, 73, 97, 90,
   ])
-  tab = open_with(figures)
-  tab.click("Collapsing")
-  wait(16s)
+  tab = after_selling("Collapsing", figures: figures)
   expect tab.texts(css(".tag p"))[0] == "Shows only Sat (#6) to Mon (#15)."
   expect listed(tab, 1) == [
     "It hides 18 records:",
@@ -315,8 +296,7 @@ test "when dates repeat, the tag and the table give positions, and the rest of t
   expect tab.texts(css(".small-print")) == ["crates, Sat to Mon"]
   expect tab.texts(css(".date")) == week[5..] + week + week[..1]
   expect tab.stored(:local, "shelf")?.contains("#") == false
-  tab.click("Copy link")
-  expect codec.from_base64(copied_address(tab)[2..])?.has('#') == false
+  expect codec.from_base64(copy_link(tab)[2..])?.has('#') == false
   tab.click("Edit")
   expect tab.value("Records").starts_with("Mon, 50\nTue, 52\n")
 }
@@ -334,8 +314,7 @@ test "one repeated date gives every record its position, in the menus and on eac
   expect axis_tag(tab).starts_with("Resting, since the total at Tue (#2) is 20.")
   expect listed(tab, 2) == ["It hides the figures of 2 records:", "Mon (#3): 30", "Tue (#4): 40"]
 
-  tab.click("Choose figures")
-  tab.click("Library visits (made up)")
+  choose(tab, "Library visits (made up)")
   tab.click("Soaring")
   tab.click("Build your own lie")
   keep(tab, "2019", "2022")
@@ -361,7 +340,7 @@ fn expect_lines_in_full(tab: BrowserTab, width: F64) {
 
 test "nothing scrolls in the tag of his crop" {
   set_time_limit(120s)
-  tab = after_selling_the_months("Collapsing")
+  tab = after_selling("Collapsing", figures: months())
   tab.resize(1366, 768)
   expect_lines_in_full(tab, 1366.0)
 }

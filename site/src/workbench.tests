@@ -1,5 +1,5 @@
 import test_tabs { BrowserTab, css, open_tab, role, wait }
-import ./driving { build_for, keep, start_at, winning_lie }
+import ./driving { build_for, choose, keep, start_at, winning_lie }
 import ./helpers { yearly }
 import ./reading { cells, heights, nose_growth, outlines, readings }
 
@@ -135,16 +135,14 @@ test "their lie waits while he performs with his own settings, until other figur
   expect tab.texts(css(".suspect")) == ["415"] and readings(tab)[1] == "−96.9%"
   expect tab.count(css(".workbench")) == 0
 
-  tab.click("Choose figures")
-  tab.click("Library visits (made up)")
+  choose(tab, "Library visits (made up)")
   tab.click("Soaring")
   tab.click("Build your own lie")
   expect readings(tab)[1] == "−99.1%" and tab.is_visible("Library visits: soaring?")
   expect tab.texts(css(".pulled h3")) == ["Upside-down axis"]
 
   for title in ["Bicycle thefts", "Library visits"] {
-    tab.click("Choose figures")
-    tab.click("{title} (made up)")
+    choose(tab, "{title} (made up)")
     tab.click("Soaring")
     tab.click("Build your own lie")
     expect tab.count(css(".tag")) == 0 and readings(tab)[2] == "0"
