@@ -1,11 +1,5 @@
 import ./series { Amount, Figure, Record, Series }
 
-// A series whose records are labeled with one year after another.
-pub fn yearly(values: [Figure], first_year: Int = 2001) -> Series {
-  records = List.filled_by(values.size, i => Record { label: "{first_year + i}", value: values[i] })
-  Series { title: "Sales", unit: "crates", records }
-}
-
 // A series with these dates, which start again if there are more figures than that.
 pub fn dated(dates: [Text], values: [Figure]) -> Series {
   records =
@@ -13,31 +7,28 @@ pub fn dated(dates: [Text], values: [Figure]) -> Series {
   Series { title: "Sales", unit: "crates", records }
 }
 
-// Three years of months, too many to label, with a dip in the tenth and a spike in the eighteenth.
-pub fn crowded() -> Series {
-  records = List.filled_by(36, i => {
-    Record { label: "m{i + 1}", value: if i == 9 { 60 } else if i == 17 { 260 } else { 100 } }
-  })
-
-  Series { title: "Sales", unit: "crates", records }
+// A series whose records are labeled with one year after another.
+pub fn yearly(values: [Figure], first_year: Int = 2001) -> Series {
+  dated(List.filled_by(values.size, i => "{first_year + i}"), values)
 }
 
-// Three years of months that rise from 101 to 136, apart from the same dip and spike.
-pub fn months() -> Series {
-  records = List.filled_by(36, i => {
-    value = if i == 9 { 60 } else if i == 17 { 260 } else { 101 + i }
-    Record { label: "m{i + 1}", value: Figure(Amount.units(1000 * value)) }
-  })
-
-  Series { title: "Sales", unit: "crates", records }
+// Three years of months, m1 to m36, which are too many to label. They're level at 100, or else rise
+// from 101 to 136, apart from a dip to 60 in the tenth and a spike to 260 in the eighteenth.
+pub fn months(rising: Bool = false) -> Series {
+  var values = List.filled_by(36, i => whole(if rising { 101 + i } else { 100 }))
+  values[9] = 60
+  values[17] = 260
+  dated(List.filled_by(36, i => "m{i + 1}"), values)
 }
+
+fn whole(number: Int) -> Figure { Figure(Amount.units(1000 * number)) }
 
 // With so few values to draw from, ties, zeros and totals that cancel out are common.
 pub type Small = Int where -4 <= it <= 9
 pub type SmallFigures = List<Small> where 2 <= it.size <= 14
 
 pub fn small_series(numbers: SmallFigures) -> Series {
-  values: List<Figure> = numbers.map(number => Figure(Amount.units(1000 * number)))
+  values = numbers.map(number => whole(number))
   series_from(values[0], values[1..values.size - 1], values[values.size - 1])
 }
 

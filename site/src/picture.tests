@@ -1,12 +1,12 @@
 import test_tabs { css, open_tab, wait }
 import ./driving { build_for, enter, open_with, start_at }
-import ./helpers { crowded, dated }
+import ./helpers { dated, months }
 import ./reading { darker_marks, expect_clear_labels, readings }
 
 with test_tabs
 
 test "his darker marks get their figures on a crowded chart" {
-  tab = open_with(crowded())
+  tab = open_with(months())
   tab.click("Holding steady")
   tab.click("Watch Stretched axis")
   wait(5s)
@@ -16,7 +16,7 @@ test "his darker marks get their figures on a crowded chart" {
 
 test "dates don't run together, however wide their letters or narrow the screen" {
   set_time_limit(120s)
-  var figures = crowded()
+  var figures = months()
   prefix = each("m", "WW", "Ш", "第", "🎄")
   for i in 0..figures.records.size { figures.records[i].label = "{prefix}{i + 1}" }
   tab = open_with(figures)
@@ -70,7 +70,7 @@ test "a date that's wider than the chart doesn't lose a digit off its edge" {
 
 test "their crowded chart labels its darker marks, and no labels overlap" {
   set_time_limit(120s)
-  tab = build_for("Holding steady", figures: crowded())
+  tab = build_for("Holding steady", figures: months())
   tab.resize(each(1366, 360), 768)
   start_at(tab, "-3000")
   wait(3s)
@@ -87,7 +87,7 @@ test "their crowded chart labels its darker marks, and no labels overlap" {
 
 test "the figures of darker neighbors don't overlap" {
   set_time_limit(120s)
-  var figures = crowded()
+  var figures = months()
   figures.records[9].value = 100
   figures.records[16].value = 60
   tab = build_for("Holding steady", figures: figures)

@@ -3,9 +3,7 @@ import ./driving { after_selling, build_for, finish_show, keep, open_with, start
 import ./helpers { Small, SmallFigures, dated, small_series, yearly }
 import ./ink { ink_of, shows_change, shows_variation }
 import ./nose
-import ./reading {
-  cells, darker_marks, heights, mark_sizes, nose_growth, outlines, readings, verdict,
-}
+import ./reading { cells, darker_marks, heights, mark_sizes, nose_growth, outlines, readings, verdict }
 import ./rehearsal { Pitch }
 import ./samples
 import ./series { Figure, max_records }

@@ -196,7 +196,7 @@ fn listed(tab: BrowserTab, place: Int) -> List<Text> {
 }
 
 test "a crop that hides many records gives a range for each side, and the table has them all" {
-  tab = after_selling("Collapsing", figures: months())
+  tab = after_selling("Collapsing", figures: months(rising: true))
   expect readings(tab)[1] == "−94.7%"
   expect listed(tab, 1) == [
     "It hides 24 records:",
@@ -208,12 +208,12 @@ test "a crop that hides many records gives a range for each side, and the table 
 }
 
 test "a stretch of one record keeps its label" {
-  tab = after_selling("Holding steady", figures: months())
+  tab = after_selling("Holding steady", figures: months(rising: true))
   expect listed(tab, 1) == ["It hides 24 records:", "m1 to m23: lowest 60, highest 260", "m36: 136"]
 }
 
 test "a running total's ranges have the entered figures, and follow the crop" {
-  tab = build_for("Soaring", figures: months())
+  tab = build_for("Soaring", figures: months(rising: true))
   keep(tab, "m12", "m24")
   tab.click("Running total")
   expect listed(tab, 1) == [
@@ -229,7 +229,7 @@ test "a running total's ranges have the entered figures, and follow the crop" {
 }
 
 test "a tag changes form as its own count passes eight, either way" {
-  tab = build_for("Soaring", figures: months())
+  tab = build_for("Soaring", figures: months(rising: true))
   tab.click("Running total")
   labels = List.filled_by(8, i => "m{29 + i}: {129 + i}")
   keep(tab, "m1", "m28")
@@ -340,7 +340,7 @@ fn expect_lines_in_full(tab: BrowserTab, width: F64) {
 
 test "nothing scrolls in the tag of his crop" {
   set_time_limit(120s)
-  tab = after_selling("Collapsing", figures: months())
+  tab = after_selling("Collapsing", figures: months(rising: true))
   tab.resize(1366, 768)
   expect_lines_in_full(tab, 1366.0)
 }
