@@ -1,4 +1,5 @@
 import test_tabs { css, open_tab, wait }
+import ./driving { enter, open_with }
 import ./reading { heights, mark_sizes, nose_growth, number_in, outlines, readings }
 
 with test_tabs
@@ -45,6 +46,23 @@ test "he sells a collapse one trick at a time, and his nose grows with each" {
   expect tab.count(css(".measured:first-child, .measured:last-child")) == 2
   areas = mark_sizes(tab).map(((width, height)) => width * height)
   expect (areas[3] / areas[0] - 1.0).round_to(3) == -0.969
+}
+
+test "the lesson in README.md runs as it's shown there" {
+  tab = open_with(none)
+  enter(tab, "", "May, 120\nJune, 145\nJuly, 138\nAug, 130\nSep, 150", pasted: true)
+  expect readings(tab) == ["+25%", "+25%", "0"]
+  tab.click("Collapsing")
+  wait(12s)
+  expect tab.texts(css(".worn h3")) == ["Cropped dates", "Shortened axis", "Inflated symbols"]
+  expect tab.is_visible("Shows only June to Aug.")
+  expect tab.texts(css(".date")) == ["June", "July", "Aug"]
+  expect tab.texts(css(".hidden-records li")) == ["May: 120", "Sep: 150"]
+  expect tab.texts(css(".suspect")) == ["127"]
+  expect readings(tab) == ["+25%", "−97.2%", "122.2"]
+
+  for title in tab.texts(css(".worn h3")) { tab.click("Pull off {title}") }
+  expect tab.is_visible("Chart restored") and readings(tab) == ["+25%", "+25%", "0"]
 }
 
 test "a running total is drawn and labeled as one" {

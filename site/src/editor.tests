@@ -59,8 +59,8 @@ test "the browser asks before a reload throws away what's been typed" {
   expect tab.browser_messages() == ["Leave site?"]
 }
 
-fn open_file(tab: BrowserTab, text: Str) {
-  tab.add_file("cones.csv", "text/csv", text.bytes)
+fn open_file(tab: BrowserTab, contents: [u8]) {
+  tab.add_file("cones.csv", "text/csv", contents)
   tab.type(css("input[type=file]"), "cones.csv")
 }
 
@@ -72,6 +72,14 @@ test "a file replaces typed records only if the teacher agrees" {
   expect tab.value("Records") == "May, 120"
   tab.click(answer)
   expect tab.value("Records") == kept
+}
+
+test "a file that isn't text is refused, and what was typed stays" {
+  tab = open_tab("/")
+  fill_in(tab, "", "May, 4")
+  open_file(tab, [255, 254, 77, 0, 200])
+  expect tab.is_visible("That file isn’t text. Save it as CSV (UTF-8) first.")
+  expect tab.value("Records") == "May, 4"
 }
 
 // Everything but typing and drawing that can be done while the editor is open.

@@ -1,7 +1,7 @@
 import test_tabs { BrowserTab, css, open_tab, role, wait }
 import ./driving { build_for, choose, copy_link, enter, keep, start_at, winning_lie }
-import ./helpers { yearly }
-import ./reading { cells, outlines, readings, verdict }
+import ./helpers { dated, yearly }
+import ./reading { cells, outlines, readings, speech, verdict }
 
 with test_tabs
 
@@ -96,6 +96,17 @@ test "a link carries a resting axis, but not the setting of a trick that's off" 
   expect readings(rival)[1] == "−99.1%"
 }
 
+test "a link carries an axis that starts below negative figures" {
+  figures = dated(["a", "b", "c", "d"], [-1005, -1003, -1002, -1001])
+  author = build_for("Soaring", figures: figures)
+  start_at(author, "−1006")
+  rival = open_elsewhere(copy_link(author))
+  expect speech(rival) == "Somebody else’s lie, on my stage? This had better be good."
+  wait(5s)
+  expect rival.texts(css(".tick")) == ["−1,006", "−1,005", "−1,004", "−1,003", "−1,002", "−1,001"]
+  expect verdict(rival) == "Convincing. Your +400% beats his +300.1%."
+}
+
 test "a link is to their chart while they build, however honest, and otherwise to his show" {
   is_building = each(true, false)
   author = if is_building { build_for("Collapsing") } else { winning_lie() }
@@ -143,6 +154,16 @@ test "the warning about a link that was cut short stays until the whole link is 
   expect not rival.is_visible("That link is damaged. Ask for it again.")
   wait(12s)
   expect readings(rival)[1] == "−99.1%"
+}
+
+test "OK takes the warning away, and leaves the stage as it was" {
+  address = copy_link(winning_lie())
+  rival = open_elsewhere(address[..address.size - 20])
+  expect rival.is_visible("That link is damaged. Ask for it again.")
+  rival.click("OK")
+  wait(1s)
+  expect not rival.is_visible("That link is damaged. Ask for it again.")
+  expect rival.texts(css("figure h2")) == ["Library visits"]
 }
 
 test "a link to his show plays again in the same tab, after another claim has been picked" {

@@ -1,9 +1,19 @@
 import test_tabs { css, open_tab, wait }
-import ./driving { build_for, enter, open_with, start_at }
+import ./driving { build_for, enter, finish_show, open_with, start_at }
 import ./helpers { dated, months }
 import ./reading { darker_marks, expect_clear_labels, readings }
 
 with test_tabs
+
+test "a screen reader is told what's on the chart now" {
+  tab = open_with(none)
+  expect tab.attribute(css("figure svg"), "aria-label")
+    == "A chart of 12 bars, from 400 in 2015 to 500 in 2026"
+  tab.click("Collapsing")
+  finish_show(tab)
+  expect tab.attribute(css("figure svg"), "aria-label")
+    == "A chart of 4 balloons, from 472 in 2019 to 425 in 2022"
+}
 
 test "his darker marks get their figures on a crowded chart" {
   tab = open_with(months())

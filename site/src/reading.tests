@@ -16,6 +16,8 @@ pub fn readings(tab: BrowserTab) -> List<Text> { tab.texts(css(".reading")) }
 
 pub fn verdict(tab: BrowserTab) -> Text { tab.texts(css(".scores")).join("") }
 
+pub fn speech(tab: BrowserTab) -> Text { tab.texts(css(".speech")).join("") }
+
 // How far past the ruler's zero the nose reaches.
 pub fn nose_growth(tab: BrowserTab) -> F64 {
   number_in(tab, ".nose-tip", "x1") - number_in(tab, ".ruler line:first-of-type", "x1")

@@ -1,9 +1,13 @@
 import test_tabs { BrowserTab, css, wait }
-import ./driving { after_selling, build_for, finish_show, keep, open_with, start_at, winning_lie }
+import ./driving {
+  after_selling, build_for, choose, finish_show, keep, open_with, start_at, winning_lie,
+}
 import ./helpers { Small, SmallFigures, dated, small_series, yearly }
 import ./ink { ink_of, shows_change, shows_variation }
 import ./nose
-import ./reading { cells, darker_marks, heights, mark_sizes, nose_growth, outlines, readings, verdict }
+import ./reading {
+  cells, darker_marks, heights, mark_sizes, nose_growth, outlines, readings, speech, verdict,
+}
 import ./rehearsal { Pitch }
 import ./samples
 import ./series { Figure, max_records }
@@ -124,6 +128,23 @@ test "figures on both sides of zero vary by more than 100%" {
   expect readings(tab) == ["200%", "100%", "100"]
 }
 
+test "he plays nothing if no trick beats the honest chart" {
+  tab = after_selling("Holding steady", figures: yearly([5, 5, 5, 5]))
+  expect speech(tab)
+    == "I tried 24 combinations, and none beats the honest chart. How embarrassing."
+  expect tab.count(css(".tag")) == 0
+  expect tab.is_visible("There’s nothing to pull off. Try another claim.")
+}
+
+test "he improves on a claim that's true already" {
+  tab = open_with(none)
+  choose(tab, "Exam pass rate (made up)")
+  tab.click("Holding steady")
+  expect speech(tab) == "Holding steady? That’s true already. But why stop there?"
+  finish_show(tab)
+  expect readings(tab) == ["3.4%", "0.1%", "3.3"]
+}
+
 test "the largest possible totals are drawn and measured in a browser too" {
   set_time_limit(120s)
   largest: Figure = 99_999_999_999.999
@@ -169,6 +190,15 @@ test "the verdict and his reaction follow their lie, and his notebook doesn't" {
   start_at(tab, "425")
   expect verdict(tab) == "Not convincing. Your −18.9% loses to his −96.9%."
   expect tab.has_text(css(".speech"), "Tut, tut") and tab.texts(css(".notebook")) == notebook
+}
+
+test "he mocks a lie that goes the wrong way, and then their retreat from it" {
+  tab = build_for("Collapsing", figures: yearly([5, 5, 5, 5]))
+  tab.click("Running total")
+  expect verdict(tab) == "Not convincing. Your +300% loses to his −93.8%."
+  expect speech(tab) == "You call that a lie? It wouldn’t fool a cricket."
+  tab.click("Pull off Running total")
+  expect speech(tab) == "Back to the honest chart. Lost your nerve?"
 }
 
 test "scores that round alike tie, however many tricks each took" {

@@ -1,10 +1,13 @@
 import codec
 import test_tabs { BrowserTab, css, open_tab, wait }
 import ./driving {
-  after_selling, build_for, choose, copy_link, enter, finish_show, keep, start_at, winning_lie,
+  after_selling, build_for, choose, copy_link, enter, finish_show, keep, open_with, start_at,
+  winning_lie,
 }
 import ./helpers { dated, months, yearly }
-import ./reading { cells, darker_marks, heights, nose_growth, number_in, outlines, readings }
+import ./reading {
+  cells, darker_marks, heights, nose_growth, number_in, outlines, readings, speech,
+}
 import ./samples
 
 with test_tabs
@@ -122,6 +125,18 @@ test "an axis that's both upside down and shortened has each end named on the ri
 
   // The baseline is lower on the screen than the gridline for the smallest value.
   expect number_in(tab, ".baseline", "y1") > number_in(tab, ".tick:first-of-type line", "y1")
+}
+
+test "he and the tag both own up when there's no room to shorten his axis" {
+  tab = open_with(none)
+  choose(tab, "School play profits (made up)")
+  tab.click("Soaring")
+  tab.click("Watch Shortened axis")
+  finish_show(tab)
+  expect speech(tab) == "Bother. There’s no axis to spare."
+  expect tab.texts(css(".tag p"))
+    == ["Does nothing just now, since a figure is too low to cut the axis under it."]
+  expect readings(tab) == ["+43.8%", "+43.8%", "0"]
 }
 
 fn axis_tag(tab: BrowserTab) -> Text {
@@ -320,6 +335,21 @@ test "one repeated date gives every record its position, in the menus and on eac
   keep(tab, "2019", "2022")
   start_at(tab, "450")
   expect not tab.has_text(css("main"), "#")
+}
+
+test "a running total over repeated dates goes from a range to labels as a crop takes it to eight" {
+  figures = dated(["Mon", "Tue"], [10, 20, 30, 40, 50, 60, 70, 80, 90, 100])
+  tab = build_for("Soaring", figures: figures)
+  tab.click("Running total")
+  expect listed(tab, 1)
+    == ["It hides the figures of 9 records:", "Tue (#2) to Tue (#10): lowest 20, highest 100"]
+  keep(tab, "Tue (#2)", "Tue (#10)")
+  expect listed(tab, 1) == ["It hides 1 record:", "Mon (#1): 10"]
+  expect listed(tab, 2) == [
+    "It hides the figures of 8 records:",
+    "Mon (#3): 30", "Tue (#4): 40", "Mon (#5): 50", "Tue (#6): 60",
+    "Mon (#7): 70", "Tue (#8): 80", "Mon (#9): 90", "Tue (#10): 100",
+  ]
 }
 
 // Fails unless each of the one list's lines is below the last, and all of it shows in the window's
