@@ -28,7 +28,7 @@ and while they build, their lie too.
 - **For soaring, collapsing or no claim, they're changes:** from the first to the last, as a
   percentage of the first. So the first figure can't be 0.
 - **For holding steady, they're variations:** the largest less the smallest, as a percentage of
-  whichever is further from zero. They have no sign. The code calls this a spread.
+  whichever is further from zero. They have no sign.
 - **The darker marks** are the first and the last. For holding steady, while any trick is on, they're
   the largest and the smallest, and the earliest of each on a tie. So if all are equal, only the first
   is darker.

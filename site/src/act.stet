@@ -198,7 +198,7 @@ fn Act.chart_with_usual_start(self) -> Chart {
 }
 
 pub fn Act.gauge(self) -> Gauge {
-  claim (result == :spread) == (@rehearsal is some(found) and found.pitch == :steady)
+  claim (result == :variation) == (@rehearsal is some(found) and found.pitch == :steady)
 
   @rehearsal?.pitch.gauge else :change
 }
@@ -261,7 +261,7 @@ pub fn Act.darker_marks(self) -> (Int, Int) {
   // With every trick off, they're those of the original chart, whatever the claim.
   claim if @worn.is_empty() { result == (0, @series.records.size - 1) }
   claim if @gauge() == :change { result == (0, @chart().marks.size - 1) }
-  claim if @gauge() == :spread and not @worn.is_empty() {
+  claim if @gauge() == :variation and not @worn.is_empty() {
     measure.are_earliest_extremes(@chart(), result.0, result.1)
   }
 
@@ -277,26 +277,33 @@ pub fn Act.sell(edit self, pitch: Pitch) {
     and every other in found.tried { is_no_weaker(pitch, found.best.seen, other.seen) }
 
   rehearsed = rehearse(@series, pitch)
-  @begin(rehearsed.best.tricks)
+  @watch(rehearsed.best.tricks)
   @rehearsal = rehearsed
 }
 
 // Goes back to the honest chart, with these tricks waiting to be played.
-pub fn Act.begin(edit self, plan: [Trick]) {
+pub fn Act.watch(edit self, plan: [Trick]) {
   claim @worn.is_empty() and @plan == plan and @waiting == plan and not @is_building
   claim @rehearsal == old @rehearsal and @lie == old @lie
 
-  if @is_building { @set_aside = SetAside { waiting: @waiting, worn: @worn } }
-  @is_building = false
+  @clear_stage()
   @plan = plan
   @waiting = plan
+}
+
+// Takes every trick away. If students were building, their lie is set aside for when they return.
+fn Act.clear_stage(edit self) {
+  if @is_building { @set_aside = SetAside { waiting: @waiting, worn: @worn } }
+  @is_building = false
+  @plan = []
+  @waiting = []
   @worn = []
   @beat = :opening
 }
 
 // Goes back to the honest chart, with no claim picked. Only the students' lie is kept.
 pub fn Act.start_over(edit self) {
-  @begin([])
+  @clear_stage()
   @rehearsal = none
 }
 
@@ -319,7 +326,7 @@ pub fn Act.take_up(edit self, linked: Lie) {
   claim @rehearsal == old @rehearsal and @lie == linked and @worn.is_empty()
   claim if @rehearsal is not none { @is_building and @waiting == linked.tricks() }
 
-  @begin([])
+  @clear_stage()
   @lie = linked
   @set_aside = SetAside { waiting: linked.tricks() }
   @build()
@@ -484,7 +491,7 @@ fn left_and_resumed(act: Act, pitch: Pitch, plan: [Trick]) -> Act {
   var next = act
   next.sell(pitch)
   next.play_next()
-  next.begin(plan)
+  next.watch(plan)
   next.play_next()
   next.build()
   next

@@ -48,7 +48,7 @@ test "whatever happens, pulling off every trick restores the chart" (
     match step {
       :sell(pitch) => act.sell(pitch)
       :watch(row) => if act.rehearsal is some(found) {
-        act.begin(copy found.tried[row % found.tried.size].tricks)
+        act.watch(copy found.tried[row % found.tried.size].tricks)
       }
       :play_next => act.play_next()
       :pull_off(trick) => act.pull_off(trick)

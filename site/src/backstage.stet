@@ -44,7 +44,7 @@ view Method() {
     <p>
       match show.current.gauge() {
         :change => "The real change compares your last figure with your first. The apparent change compares the last mark on his chart with the first, by height for bars and by area for balloons. Those are the two darker marks. His nose shows the difference between the two changes."
-        :spread => "The real variation is your largest figure less your smallest, as a percentage of whichever is further from zero. The apparent variation compares the largest mark on his chart with the smallest in the same way, by height for bars and by area for balloons. While any trick is on, those are the darker marks. His nose shows the difference between the two variations."
+        :variation => "The real variation is your largest figure less your smallest, as a percentage of whichever is further from zero. The apparent variation compares the largest mark on his chart with the smallest in the same way, by height for bars and by area for balloons. While any trick is on, those are the darker marks. His nose shows the difference between the two variations."
       }
     </p>
     <p>
@@ -108,7 +108,7 @@ view Notebook(found: Rehearsal) {
   live table = data_table.table(@rows, row => row.tricks, @columns, query: one_page)
 
   fn watch(rank: Int) {
-    show.replay(@ranked[rank - 1].tricks)
+    show.watch(@ranked[rank - 1].tricks)
     Window.scroll_into_view("stage")
   }
 

@@ -4,7 +4,7 @@ import router
 import uploads
 import widgets/dialog
 import widgets/toasts
-import ./entry { Reading }
+import ./entry { Entered }
 import ./picture { Thumbnail }
 import ./series { Series }
 import ./shelf
@@ -12,7 +12,7 @@ import ./shelf
 const discard_question = "Discard what you’ve typed?"
 
 data Draft { title: Text = "", unit: Text = "", lines: Text = "" }
-type Outcome = ready(Reading) | refused(Text)
+type Outcome = ready(Entered) | refused(Text)
 
 fn draft_of(start: Series?) -> Draft {
   figures = start else return Draft {}
@@ -20,8 +20,8 @@ fn draft_of(start: Series?) -> Draft {
 }
 
 fn Draft.outcome(self) -> Outcome {
-  reading = entry.read(@title, @unit, @lines) catch problem { return :refused(problem.message) }
-  :ready(reading)
+  entered = entry.read(@title, @unit, @lines) catch problem { return :refused(problem.message) }
+  :ready(entered)
 }
 
 fn may_discard() -> Bool {
@@ -53,7 +53,7 @@ pub view Editor(start: Series?, on.finish: Series, on.close) {
   }
 
   <dialog.Dialog aria-label="Your figures" on.close={close()}>
-    <form on.submit={if @outcome is :ready(reading) { on.finish(reading.series) }}>
+    <form on.submit={if @outcome is :ready(entered) { on.finish(entered.series) }}>
       <h2>"Your figures"</h2>
       <div class="names">
         <label>
@@ -75,8 +75,8 @@ pub view Editor(start: Series?, on.finish: Series, on.close) {
           "A date and a figure on each line, oldest first. You can paste two columns from a spreadsheet. Write decimals with a point, as in 1200.5."
         </small>
       </label>
-      <div class="verdict" role="status">
-        if not @draft.lines.is_blank() { <Verdict outcome={@outcome}/> }
+      <div class="feedback" role="status">
+        if not @draft.lines.is_blank() { <Feedback outcome={@outcome}/> }
       </div>
       <footer>
         <OpenFile on.open={replace_lines(value)}/>
@@ -87,16 +87,16 @@ pub view Editor(start: Series?, on.finish: Series, on.close) {
   </dialog.Dialog>
 }
 
-view Verdict(outcome: Outcome) {
+view Feedback(outcome: Outcome) {
   match outcome {
     :refused(message) => <p class="danger">{message}</p>
-    :ready(reading) => {
-      title = reading.series.title
-      <div class="preview"><Thumbnail series={reading.series}/></div>
+    :ready(entered) => {
+      title = entered.series.title
+      <div class="preview"><Thumbnail series={entered.series}/></div>
       <p>
-        "{reading.series.records.size} records."
-        if not reading.headings.is_empty() {
-          " “{reading.headings.join(", ")}” is skipped as a heading."
+        "{entered.series.records.size} records."
+        if not entered.headings.is_empty() {
+          " “{entered.headings.join(", ")}” is skipped as a heading."
         }
         if shelf.has_title(title) { " This replaces your saved “{title}”." }
       </p>

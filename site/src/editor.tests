@@ -35,7 +35,7 @@ test "the editor says how to write decimals" {
 test "a mistake is pointed out, and nothing can be drawn until it's mended" {
   tab = open_tab("/")
   fill_in(tab, "Cones", "May, 120\nJune, lots")
-  expect tab.has_text(css(".verdict"), "Line 2 needs a plain number")
+  expect tab.has_text(css(".feedback"), "Line 2 needs a plain number")
   expect tab.is_disabled("Draw the chart")
   tab.type("Records", "May, 120\nJune, 130")
   expect not tab.is_disabled("Draw the chart")

@@ -6,12 +6,12 @@ import ./series { Amount, Figure, Record, Series, amount_text, max_records }
 pub data Problem { message: Text }
 
 // `headings` has the cells of a first row that was skipped because it names the columns.
-pub data Reading { series: Series, headings: List<Text> }
+pub data Entered { series: Series, headings: List<Text> }
 
 // `written` is the row's line just as it was given, with its spaces and quotes.
 data Row { line: Int, written: Text, cells: List<Text> }
 
-pub fn read(title: Str, unit: Str, text: Str) -> Reading fails Problem {
+pub fn read(title: Str, unit: Str, text: Str) -> Entered fails Problem {
   // Every row becomes a record or is reported as the heading, and no date with a digit is skipped.
   claim if succeeds and split_rows(text, separator_of(text)) returns given {
     if result.headings.is_empty() {
@@ -50,7 +50,7 @@ pub fn read(title: Str, unit: Str, text: Str) -> Reading fails Problem {
   }
 
   name = if title.is_blank() { "Our figures" } else { title.trim() }
-  Reading { series: Series { title: name, unit: unit.trim(), records }, headings }
+  Entered { series: Series { title: name, unit: unit.trim(), records }, headings }
 }
 
 // Writes records in a form that `read` reads back.

@@ -2,8 +2,8 @@ import ./helpers { series_from }
 
 // Each record that's read from the text, or else the complaint about it.
 fn outcome(text: Str) -> Text {
-  reading = read("", "", text) catch problem { return problem.message }
-  reading.series.records.map(record => "{record.label}={plain(record.value)}").join(" ")
+  entered = read("", "", text) catch problem { return problem.message }
+  entered.series.records.map(record => "{record.label}={plain(record.value)}").join(" ")
 }
 
 expect outcome("2001, 5\n\n 2002 ,−7.25 \n") == "2001=5 2002=-7.25"
@@ -180,12 +180,12 @@ test "however figures are written, they're read as they were meant or else refus
       style = Style { dating, gap, notation, has_heading }
       for scale in [1, 10, 1000, 100_100, 10_000_000] {
         meant = [first, last].map(digits => Amount.units(digits * scale))
-        reading = read("", "", style.write(meant)) catch _ {
+        entered = read("", "", style.write(meant)) catch _ {
           expect first == 0 or not style.is_clear(meant)
           continue
         }
 
-        expect reading.series.records.map(record => Amount(record.value)) == meant
+        expect entered.series.records.map(record => Amount(record.value)) == meant
       }
     }
   }

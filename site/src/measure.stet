@@ -12,34 +12,34 @@ pub type MarkSize = i128 where -biggest <= it <= biggest
 pub type Tenths = i128 where -4000 * biggest <= it <= 4000 * biggest
 
 // What a reader takes from a chart at a glance. `change` is from the first mark to the last, and
-// `spread` is how far the smallest mark is from the largest, which the page calls variation.
-pub data Impression { change: Tenths, spread: Tenths }
+// `variation` is how far the smallest mark is from the largest.
+pub data Impression { change: Tenths, variation: Tenths }
 
 // Which of those two the nose goes by.
-pub type Gauge = change | spread
+pub type Gauge = change | variation
 
 pub fn real(series: Series, gauge: Gauge) -> Tenths {
   match gauge {
     :change => real_change(series)
-    :spread => real_spread(series)
+    :variation => real_variation(series)
   }
 }
 
 pub fn Impression.apparent(self, gauge: Gauge) -> Tenths {
   match gauge {
     :change => @change
-    :spread => @spread
+    :variation => @variation
   }
 }
 
 // What a trick does to the differences between marks.
 pub type Effect = bigger | smaller | unclear
 
-// A start below negative figures can magnify them, or magnify the change and flatten the spread. So
-// it takes both readings to say that differences look bigger or smaller.
+// A start below negative figures can magnify them, or magnify the change and flatten the variation.
+// So it takes both readings to say that differences look bigger or smaller.
 pub fn effect(before: Impression, after: Impression) -> Effect {
-  grows = after.change.abs() > before.change.abs() or after.spread > before.spread
-  shrinks = after.change.abs() < before.change.abs() or after.spread < before.spread
+  grows = after.change.abs() > before.change.abs() or after.variation > before.variation
+  shrinks = after.change.abs() < before.change.abs() or after.variation < before.variation
   if grows == shrinks { :unclear } else if grows { :bigger } else { :smaller }
 }
 
@@ -57,12 +57,12 @@ fn real_change(series: Series) -> Tenths {
   percentage(last - first, i128(first).abs())
 }
 
-// The spread of all the entered figures.
-fn real_spread(series: Series) -> Tenths {
+// The variation of all the entered figures.
+fn real_variation(series: Series) -> Tenths {
   claim never panics
-  claim is_spread(result, true_sizes(series))
+  claim is_variation(result, true_sizes(series))
 
-  impression_of_sizes(true_sizes(series)).spread
+  impression_of_sizes(true_sizes(series)).variation
 }
 
 fn true_sizes(series: Series) -> List<MarkSize> {
@@ -102,7 +102,7 @@ pub fn impression(chart: Chart) -> Impression {
   require is_measurable(chart)
   claim never panics
   claim is_change(result.change, size_of(chart, 0), size_of(chart, chart.marks.size - 1))
-  claim is_spread(result.spread, sizes(chart))
+  claim is_variation(result.variation, sizes(chart))
 
   impression_of_sizes(sizes(chart))
 }
@@ -110,12 +110,12 @@ pub fn impression(chart: Chart) -> Impression {
 pub fn impression_of_sizes(seen: [MarkSize]) -> Impression {
   require seen.size > 0 and seen[0] != 0
   claim is_change(result.change, seen[0], seen[seen.size - 1])
-  claim is_spread(result.spread, seen) and 0 <= result.spread <= 2000
+  claim is_variation(result.variation, seen) and 0 <= result.variation <= 2000
 
   (some(least), some(most)) = (seen.min(), seen.max()) else panic("there's a first size")
   Impression {
     change: percentage(seen[seen.size - 1] - seen[0], seen[0].abs()),
-    spread: percentage(most - least, max(least.abs(), most.abs())),
+    variation: percentage(most - least, max(least.abs(), most.abs())),
   }
 }
 
@@ -124,7 +124,7 @@ pub fn compared_marks(chart: Chart, gauge: Gauge) -> (Int, Int) {
   require is_measurable(chart)
   claim never panics
   claim if gauge == :change { result == (0, chart.marks.size - 1) }
-  claim if gauge == :spread { are_earliest_extremes(chart, result.0, result.1) }
+  claim if gauge == :variation { are_earliest_extremes(chart, result.0, result.1) }
 
   if gauge == :change { return (0, chart.marks.size - 1) }
   seen = sizes(chart)
@@ -157,8 +157,13 @@ pub fn gap(chart: Chart, series: Series, gauge: Gauge) -> Tenths {
   require is_measurable(chart)
   claim never panics
 
-  spec seen = if gauge == :spread { impression(chart).spread } else { impression(chart).change }
-  spec entered = if gauge == :spread { real_spread(series) } else { real_change(series) }
+  spec seen = if gauge == :variation {
+    impression(chart).variation
+  } else {
+    impression(chart).change
+  }
+
+  spec entered = if gauge == :variation { real_variation(series) } else { real_change(series) }
   claim result == max(seen, entered) - min(seen, entered)
   claim if is_honest(chart, series) { result == 0 }
 
@@ -168,7 +173,7 @@ pub fn gap(chart: Chart, series: Series, gauge: Gauge) -> Tenths {
 pub proof fn an_honest_chart_gives_the_real_readings(chart: Chart, series: Series) {
   require is_honest(chart, series)
   claim if impression(chart) returns seen {
-    seen.change == real_change(series) and seen.spread == real_spread(series)
+    seen.change == real_change(series) and seen.variation == real_variation(series)
   }
 }
 
@@ -191,19 +196,19 @@ pub proof fn no_false_change_gets_past_the_nose(chart: Chart, series: Series) {
   }
 }
 
-// The same goes for the two spreads.
-pub proof fn no_false_spread_gets_past_the_nose(chart: Chart, series: Series) {
+// The same goes for the two variations.
+pub proof fn no_false_variation_gets_past_the_nose(chart: Chart, series: Series) {
   require is_measurable(chart)
 
-  spec entered = exact_spread(true_sizes(series))
-  spec seen = exact_spread(sizes(chart))
-  claim if gap(chart, series, :spread) returns 0 {
+  spec entered = exact_variation(true_sizes(series))
+  spec seen = exact_variation(sizes(chart))
+  claim if gap(chart, series, :variation) returns 0 {
     1000 * (seen.part * entered.whole - entered.part * seen.whole).abs()
       <= entered.whole * seen.whole
   }
 
-  if gap(chart, series, :spread) returns 0 {
-    round_alike(real_spread(series), entered.part, entered.whole, seen.part, seen.whole)
+  if gap(chart, series, :variation) returns 0 {
+    round_alike(real_variation(series), entered.part, entered.whole, seen.part, seen.whole)
   }
 }
 
@@ -222,15 +227,15 @@ pub spec fn is_change(change: Int, first: Int, last: Int) -> Bool {
   is_percentage(change, last - first, first.abs())
 }
 
-pub spec fn is_spread(spread: Int, seen: [MarkSize]) -> Bool {
-  exact = exact_spread(seen)
-  is_percentage(spread, exact.part, exact.whole)
+pub spec fn is_variation(variation: Int, seen: [MarkSize]) -> Bool {
+  exact = exact_variation(seen)
+  is_percentage(variation, exact.part, exact.whole)
 }
 
 spec data Fraction { part: Int, whole: Int }
 
 // The largest less the smallest, out of whichever is further from zero.
-spec fn exact_spread(seen: [MarkSize]) -> Fraction {
+spec fn exact_variation(seen: [MarkSize]) -> Fraction {
   (some(least), some(most)) = (seen.min(), seen.max()) else return Fraction { part: 0, whole: 0 }
   Fraction { part: most - least, whole: max(most, -least) }
 }
@@ -259,7 +264,7 @@ pub fn tenths_text(tenths: Tenths) -> Text {
 pub fn Gauge.reading_text(self, reading: Tenths) -> Text {
   match self {
     :change => change_text(reading)
-    :spread => "{tenths_text(reading)}%"
+    :variation => "{tenths_text(reading)}%"
   }
 }
 

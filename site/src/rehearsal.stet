@@ -9,7 +9,7 @@ import ./tricks { Trick }
 pub table Pitch | label: Str       | gauge: Gauge {
   soaring       | "Soaring"        | :change
   collapsing    | "Collapsing"     | :change
-  steady        | "Holding steady" | :spread
+  steady        | "Holding steady" | :variation
 }
 
 pub Pitch is Json
@@ -19,7 +19,7 @@ pub fn Pitch.is_sold_by(self, seen: Impression) -> Bool {
   match self {
     :soaring => seen.change >= 500
     :collapsing => seen.change <= -500
-    :steady => seen.spread <= 100
+    :steady => seen.variation <= 100
   }
 }
 
@@ -27,7 +27,7 @@ fn Pitch.strength(self, seen: Impression) -> Tenths {
   match self {
     :soaring => seen.change
     :collapsing => -seen.change
-    :steady => -seen.spread
+    :steady => -seen.variation
   }
 }
 
@@ -41,7 +41,7 @@ pub spec fn is_no_weaker(pitch: Pitch, first: Impression, second: Impression) ->
   match pitch {
     :soaring => first.change >= second.change
     :collapsing => first.change <= second.change
-    :steady => first.spread <= second.spread
+    :steady => first.variation <= second.variation
   }
 }
 
@@ -62,7 +62,7 @@ pub spec fn is_convincing(pitch: Pitch, seen: Impression) -> Bool {
   match pitch {
     :soaring => 2 * seen.change >= whole
     :collapsing => 2 * seen.change <= -whole
-    :steady => 10 * seen.spread <= whole
+    :steady => 10 * seen.variation <= whole
   }
 }
 

@@ -52,11 +52,11 @@ pub fn sell(pitch: Pitch) {
   @is_paused = false
 }
 
-// Performs one of the other combinations that he tried.
-pub fn replay(plan: [Trick]) {
+// Has him perform one of the combinations that he tried.
+pub fn watch(plan: [Trick]) {
   claim @current.series == old @current.series
 
-  @current.begin(plan)
+  @current.watch(plan)
   @is_paused = false
 }
 

@@ -76,7 +76,7 @@ view Measurements() {
   gauge = show.current.gauge()
   (quantity, from, to) = match gauge {
     :change => ("change", "first", "last")
-    :spread => ("variation", "largest", "smallest")
+    :variation => ("variation", "largest", "smallest")
   }
 
   judged_by = if show.chart.is_inflated { "balloon, by area" } else { "bar, by height" }
