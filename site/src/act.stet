@@ -3,6 +3,7 @@
 import ./chart { Chart, Crop, is_honest }
 import ./lie { CropRefusal, Lie, crop_refusal }
 import ./measure { Effect, Gauge, Tenths }
+import ./ranges { buried, covers, cropped, total_length }
 import ./rehearsal { Pitch, Rehearsal, Verdict, is_allowed, is_convincing, is_no_weaker, rehearse }
 import ./series { Figure, Series }
 import ./tricks { Trick, are_same, moves_the_start }
@@ -75,9 +76,9 @@ pub fn Act.chart(self) -> Chart {
   // settings.
   claim if @is_building { result == @lie_on_show().chart(@series) }
   claim if @is_building and @worn.has(:crop) {
-    @lie.crop is some(crop)
-      and is_allowed(crop, @series)
-      and result.hidden == @series.records[..crop.from] + @series.records[crop.to..]
+    @lie.crop is some(crop) and is_allowed(crop, @series) and every i in 0..@series.records.size {
+      covers(cropped(@series, result), i) == (i < crop.from or i >= crop.to)
+    }
   }
 
   // Their axis starts just where they said, if every mark is above that, and otherwise it rests.
@@ -107,14 +108,15 @@ pub fn Act.chart(self) -> Chart {
   }
 
   // Each record is drawn or listed as hidden, and a list is empty unless its trick is on.
-  claim result.marks.size + result.hidden.size == @series.records.size
+  claim result.marks.size + total_length(cropped(@series, result)) == @series.records.size
   claim every i, mark in result.marks { @series.records.get(result.start + i) == mark.record }
-  claim every i, record in result.hidden {
-    @series.records.get(if i < result.start { i } else { i + result.marks.size }) == record
+  claim every i in 0..@series.records.size {
+    covers(cropped(@series, result), i)
+      == (i < result.start or i >= result.start + result.marks.size)
   }
 
-  claim @worn.has(:crop) or result.hidden.is_empty()
-  claim @worn.has(:total) or result.buried().is_empty()
+  claim @worn.has(:crop) or cropped(@series, result).is_empty()
+  claim @worn.has(:total) or buried(@series, result).is_empty()
 
   // Whichever tricks are left on, each mark is its own figure or the exact running total.
   claim every i, mark in result.marks {
@@ -159,6 +161,8 @@ pub fn Act.chart(self) -> Chart {
     chart.a_resting_axis_makes_no_difference(@series, @crop(), @worn, @lie.axis_start)
   }
 
+  proof ranges.a_crop_lists_exactly_what_it_leaves_out(@series, @crop(), @worn, @axis_start())
+  proof ranges.a_running_total_lists_exactly_what_it_buries(@series, @crop(), @worn, @axis_start())
   chart.plot(@series, @crop(), @worn, axis_start: @axis_start())
 }
 

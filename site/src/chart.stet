@@ -12,14 +12,9 @@ pub Crop is Json
 // A record that's on the chart. `plotted` is its own value, or else the running total up to it.
 pub data Mark { record: Record, plotted: Amount }
 
-// `start` is the position in the series of the first mark's record.
-pub data Chart {
-  start: Size,
-  marks: List<Mark>,
-  hidden: List<Record>,
-  axis: Axis,
-  is_inflated: Bool,
-}
+// `start` is the position in the series of the first mark's record. ranges.stet works out which
+// records a chart hides.
+pub data Chart { start: Size, marks: List<Mark>, axis: Axis, is_inflated: Bool }
 
 // `axis_start` is where students want a shortened or stretched axis to start.
 pub fn plot(series: Series, crop: Crop, tricks: [Trick], axis_start: Figure? = none) -> Chart {
@@ -33,17 +28,13 @@ pub fn plot(series: Series, crop: Crop, tricks: [Trick], axis_start: Figure? = n
     value.abs() <= largest_total and (value - result.axis.base).abs() <= axis.tallest
   }
 
-  // Putting the hidden records back on either side of the marks gives the series as it was entered.
-  claim result.marks.size > 0 and result.start <= result.hidden.size
-  claim result.marks.size + result.hidden.size == series.records.size
+  // The marks are an unbroken run of the records, just as they were entered.
+  claim result.marks.size > 0 and result.start + result.marks.size <= series.records.size
   claim every i, mark in result.marks { mark.record == series.records[result.start + i] }
-  claim every i, record in result.hidden {
-    record == series.records[if i < result.start { i } else { i + result.marks.size }]
-  }
 
   // Only cropping hides a record. Every other record's mark is within the axis, and has some height
   // unless it plots a zero.
-  claim tricks.has(:crop) or result.hidden.is_empty()
+  claim tricks.has(:crop) or result.marks.size == series.records.size
   claim if tricks.has(:crop) {
     result.start == crop.from and result.marks.size == crop.to - crop.from
   }
@@ -74,7 +65,6 @@ pub fn plot(series: Series, crop: Crop, tricks: [Trick], axis_start: Figure? = n
   marks = marks_for(records[from..to], tricks.has(:total))
   Chart {
     start: from,
-    hidden: records[..from] + records[to..],
     axis: axis_for(marks, tricks, axis_start),
     marks,
     is_inflated: tricks.has(:inflate),
@@ -139,7 +129,6 @@ pub proof fn a_resting_axis_makes_no_difference(
 // An honest chart has a plain bar for every record, exactly as tall as its entered value.
 pub spec fn is_honest(chart: Chart, series: Series) -> Bool {
   not chart.is_inflated
-    and chart.hidden.is_empty()
     and chart.marks.size == series.records.size
     and every i, mark in chart.marks {
       mark.record == series.records[i]
@@ -155,8 +144,8 @@ pub fn uncropped(series: Series) -> Crop { Crop { from: 0, to: series.records.si
 // The mark for the record at this position in the series, or none if that record is hidden.
 pub fn Chart.mark_at(self, position: Int) -> read Mark? { @marks.get(position - @start) }
 
-// The table says "Hidden" where a record has no mark. Those rows are the crop's list, in order, and
-// every other row gets its own record's mark.
+// The table says "Hidden" where a record has no mark. Those are just the rows that the crop leaves
+// out, and every other row gets its own record's mark.
 pub proof fn the_records_without_a_mark_are_the_hidden_ones(
   series: Series,
   crop: Crop,
@@ -166,10 +155,6 @@ pub proof fn the_records_without_a_mark_are_the_hidden_ones(
   require crop.to <= series.records.size
 
   spec chart = plot(series, crop, tricks, axis_start: axis_start)
-  claim if tricks.has(:crop) {
-    chart.hidden == series.records[..crop.from] + series.records[crop.to..]
-  }
-
   claim every position, record in series.records {
     is_cropped = tricks.has(:crop) and (position < crop.from or position >= crop.to)
     match chart.mark_at(position) {
@@ -178,61 +163,6 @@ pub proof fn the_records_without_a_mark_are_the_hidden_ones(
         not is_cropped and mark.record == record and mark == chart.marks[position - chart.start]
     }
   }
-}
-
-// The records that are drawn, but whose own figures can't be seen because of a running total.
-pub fn Chart.buried(self) -> List<Record> {
-  // No mark shows a number that wasn't entered unless it's listed, and nothing else is listed.
-  claim every mark in @marks { mark.plotted == mark.record.value or result.has(mark.record) }
-  claim every record in result {
-    any mark in @marks { mark.record == record and mark.plotted != record.value }
-  }
-
-  @marks.filter(mark => mark.plotted != mark.record.value).map(mark => mark.record)
-}
-
-// A running total buries each record on the chart, unless those before it add up to zero. They're
-// listed in order, once each, and no other trick buries any.
-pub proof fn a_running_total_lists_exactly_what_it_buries(
-  series: Series,
-  crop: Crop,
-  tricks: [Trick],
-  axis_start: Figure?,
-) {
-  require crop.to <= series.records.size
-
-  spec shown = if tricks.has(:crop) { series.records[crop.from..crop.to] } else { series.records }
-  spec chart = plot(series, crop, tricks, axis_start: axis_start)
-  claim if tricks.has(:total) {
-    chart.buried() == piled_up(shown, shown.size)
-  } else {
-    chart.buried().is_empty()
-  }
-
-  if tricks.has(:total) { buries_what_is_piled_up(chart.marks, shown, shown.size) }
-}
-
-// Those of the first `count` records that are added to something other than zero.
-spec fn piled_up(records: [Record], count: Int) -> [Record] {
-  require 0 <= count <= records.size
-
-  range_list(0, count).filter(i => total(records[..i]) != 0).map(i => records[i])
-}
-
-spec fn total(records: [Record]) -> Int { records.sum(record => record.value.units) }
-
-proof fn buries_what_is_piled_up(marks: [Mark], records: [Record], count: Int) {
-  require 0 <= count <= marks.size and marks.size == records.size
-  require every i, mark in marks {
-    carried = if i > 0 { marks[i - 1].plotted.units } else { 0 }
-    mark.record == records[i] and mark.plotted.units == carried + records[i].value.units
-  }
-
-  claim if count > 0 { marks[count - 1].plotted.units == total(records[..count]) }
-  claim marks[..count].filter(mark => mark.plotted != mark.record.value).map(mark => mark.record)
-    == piled_up(records, count)
-
-  if count > 0 { buries_what_is_piled_up(marks, records, count - 1) }
 }
 
 fn marks_for(records: [Record], is_total: Bool) -> List<Mark> {

@@ -2,7 +2,7 @@
 import ./act { Act }
 import ./chart { Chart }
 import ./measure { Effect }
-import ./ranges { Range, buried, cropped }
+import ./ranges { Range, buried, cropped, record_count }
 import ./series { Amount, amount_text }
 import ./show
 import ./tricks { Trick }
@@ -23,16 +23,11 @@ pub view Tag(trick: Trick) {
       <h3>{trick.title}</h3>
       <p>{explanation(trick, show.current, show.chart, show.record_names)}</p>
       if trick == :crop {
-        <HiddenRecords
-          lead="It hides"
-          count={show.chart.hidden.size}
-          ranges={cropped(show.current.series, show.chart)}
-        />
+        <HiddenRecords lead="It hides" ranges={cropped(show.current.series, show.chart)}/>
       }
       if trick == :total {
         <HiddenRecords
           lead="It hides the figures of"
-          count={show.chart.buried().size}
           ranges={buried(show.current.series, show.chart)}
         />
       }
@@ -73,7 +68,9 @@ fn why_it_rests(act: Act, name: Str, lowest: Amount) -> Text {
   "Resting, since {total}{name} is {amount_text(lowest)}. It wakes when every mark is above {start}."
 }
 
-view HiddenRecords(lead: Str, count: Int, ranges: [Range]) {
+view HiddenRecords(lead: Str, ranges: [Range]) {
+  count = record_count(ranges)
+
   <p><strong>"{lead} {count.with_noun("record", "records")}:"</strong></p>
   if count <= most_labels {
     <ul class="hidden-records" tabindex="0" aria-label="Hidden records">
