@@ -1,5 +1,6 @@
 // One performance: the tricks that the puppet or the students mean to play, and those that are on
 // the chart now.
+import ./axis
 import ./chart { Chart, Crop, is_honest }
 import ./lie { CropRefusal, Lie, crop_refusal }
 import ./measure { Effect, Gauge, Tenths }
@@ -186,10 +187,10 @@ pub fn Act.mark_in_the_way(self) -> Int? {
     @chart().marks.get(index) is some(mark) and mark.plotted <= @lie.axis_start
   }
 
-  if not @is_building or not moves_the_start(@worn) { return none }
+  start = try @axis_start()
   values = @chart().marks.map(mark => mark.plotted.units)
   lowest = values.min() else panic("a chart has a mark")
-  if lowest > @lie.axis_start.units { none } else { values.find(lowest) }
+  if axis.start_for(lowest, @worn, start) == :resting { values.find(lowest) } else { none }
 }
 
 // What a shortened or stretched axis does to the chart, with the other tricks as they are.
@@ -355,7 +356,8 @@ pub fn Act.start_axis_at(edit self, start: Figure) {
     @lie_on_show() == Lie { ..old @lie_on_show(), axis_start: start }
   }
 
-  @change(Lie { ..@lie, axis_start: start }, if start > 0 { :shorten } else { :stretch })
+  moved = Lie { ..@lie, axis_start: start }
+  @change(moved, moved.axis_trick())
 }
 
 pub fn Act.add(edit self, trick: Trick) {

@@ -26,6 +26,20 @@ pub fn Axis.ticks(self) -> List<Int> {
   values.sorted()
 }
 
+// Where an axis starts. He works out a `shortened` or `stretched` start for himself, and students'
+// is `given`. Theirs is `resting` if a value is in its way, and the axis is then the usual one.
+pub type Start = usual | shortened | stretched | given(Figure) | resting
+
+// Which of those these tricks call for, when the lowest value is `least`.
+pub fn start_for(least: Int, tricks: [Trick], given: Figure?) -> Start {
+  match given {
+    _ if not moves_the_start(tricks) => :usual
+    some(start) => if start.units < least { :given(start) } else { :resting }
+    none if tricks.has(:shorten) and least > 0 => :shortened
+    none => if tricks.has(:stretch) { :stretched } else { :usual }
+  }
+}
+
 // Makes an axis for values from `least` to `most`. If it's shortened or stretched, students give
 // its `start`, and the puppet leaves that to be worked out.
 pub fn fit(least: Int, most: Int, tricks: [Trick], start: Figure? = none) -> Axis {
@@ -72,34 +86,39 @@ pub fn fit(least: Int, most: Int, tricks: [Trick], start: Figure? = none) -> Axi
   }
 
   is_flipped = tricks.has(:flip)
-  is_shortened = start is none and tricks.has(:shorten) and least > 0
-  is_stretched = start is none and tricks.has(:stretch)
-  exact: Int? = if moves_the_start(tricks) and start is some(given) and given.units < least {
-    given.units
-  } else {
-    none
+  match start_for(least, tricks, start) {
+    :usual | :resting => {
+      bottom = min(least, 0)
+      spanning(bottom, max(max(most, 0), bottom + 1), is_flipped)
+    }
+    :shortened => {
+      bottom = just_below(least, most)
+      spanning(bottom, most, is_flipped).starting_at(bottom)
+    }
+    :stretched => {
+      rounded = spanning(far_below(least, most), max(most, 0), is_flipped)
+      rounded.starting_at(rounded.low)
+    }
+    :given(bottom) => {
+      // Just below negative figures, an upright axis would be nearly empty if it ran up to zero.
+      top = if is_flipped { max(most, 0) } else { most }
+      spanning(bottom.units, top, is_flipped).starting_at(bottom.units)
+    }
   }
+}
 
-  bottom = if exact is some(units) {
-    units
-  } else if is_shortened {
-    just_below(least, most)
-  } else if is_stretched {
-    far_below(least, most)
-  } else {
-    min(least, 0)
-  }
+// An axis with both ends rounded outward, whose bars grow from zero. If it's upside down they grow
+// from its high end instead, which is moved out so that the largest value still has a bar.
+fn spanning(bottom: Int, top: Int, is_flipped: Bool) -> Axis {
+  end = if is_flipped { top + max((top - bottom) / 4, 1) } else { top }
+  step = round_step((end - bottom) / 6)
+  (low, high) = (round_down(bottom, step), -round_down(-end, step))
+  Axis { low, high, step, base: if is_flipped { high } else { 0 }, is_flipped }
+}
 
-  // An axis that starts just below negative figures would be nearly empty if it ran up to zero.
-  var top = if exact is not none and not is_flipped { most } else { max(max(most, 0), bottom + 1) }
-  if is_flipped { top += max((top - bottom) / 4, 1) }
-
-  step = round_step((top - bottom) / 6)
-  low = if is_shortened or exact is not none { bottom } else { round_down(bottom, step) }
-  high = -round_down(-top, step)
-  is_moved = is_shortened or is_stretched or exact is not none
-  base = if is_flipped { high } else if is_moved { low } else { 0 }
-  Axis { low, high, step, base, is_flipped }
+// The same axis with its low end exactly here. Its bars grow from there, unless it's upside down.
+fn Axis.starting_at(self, low: Int) -> Axis {
+  Axis { ..self, low, base: if @is_flipped { @base } else { low } }
 }
 
 // Where a shortened axis starts: at a round number that leaves a stub of the shortest bar.

@@ -5,7 +5,7 @@ import ./rehearsal { is_allowed }
 import ./series { Figure, Series }
 import ./tricks { Trick }
 
-// The sign of `axis_start` says whether the axis is shortened or stretched, so it can't be both.
+// Both tricks on the axis's start share one setting, so it can't be both shortened and stretched.
 pub data Lie {
   crop: Crop? = none,
   axis_start: Figure = 0,
@@ -16,13 +16,17 @@ pub data Lie {
 
 pub Lie is Json
 
+// The start's sign names its trick. At 0 the lie doesn't have it, whichever it is.
+pub fn Lie.axis_trick(self) -> Trick {
+  if @axis_start > 0 { :shorten } else { :stretch }
+}
+
 pub fn Lie.has(self, trick: Trick) -> Bool {
   match trick {
     :crop => @crop is not none
     :total => @is_totaled
     :flip => @is_flipped
-    :shorten => @axis_start > 0
-    :stretch => @axis_start < 0
+    :shorten | :stretch => @axis_start != 0 and trick == @axis_trick()
     :inflate => @is_inflated
   }
 }
@@ -50,10 +54,9 @@ pub fn Lie.only(self, kept: [Trick]) -> Lie {
   claim result.crop is none or result.crop == @crop
   claim result.axis_start == 0 or result.axis_start == @axis_start
 
-  keeps_start = kept.has(if @axis_start > 0 { :shorten } else { :stretch })
   Lie {
     crop: if kept.has(:crop) { @crop } else { none },
-    axis_start: if keeps_start { @axis_start } else { 0 },
+    axis_start: if kept.has(@axis_trick()) { @axis_start } else { 0 },
     is_totaled: @is_totaled and kept.has(:total),
     is_flipped: @is_flipped and kept.has(:flip),
     is_inflated: @is_inflated and kept.has(:inflate),
