@@ -2,6 +2,7 @@
 import ./chart { Chart }
 import ./drawing { Area }
 import ./frame { Frame, Shape }
+import ./labels
 import ./series { Series, amount_text }
 
 pub view Picture(chart: Chart, darker: (Int, Int), shown: Frame, width: F64, height: F64) {
@@ -86,7 +87,7 @@ view Labels(chart: Chart, darker: (Int, Int), shown: Frame, area: Area) {
   shapes = shown.shapes[chart.start..end]
   values = chart.marks.map(mark => amount_text(mark.plotted))
 
-  for label in area.place_dates(chart.marks.map(mark => mark.record.label), shapes) {
+  for label in labels.place_dates(area, chart.marks.map(mark => mark.record.label), shapes) {
     <text
       class="date"
       x={label.x}
@@ -98,7 +99,7 @@ view Labels(chart: Chart, darker: (Int, Int), shown: Frame, area: Area) {
       {label.text}
     </text>
   }
-  for label in area.place_values(values, shapes, shown.base, darker) {
+  for label in labels.place_values(area, values, shapes, shown.base, darker) {
     <text class="value" x={label.x} y={label.y} opacity={shapes[label.index].presence}>
       {label.text}
     </text>
