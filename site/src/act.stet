@@ -9,6 +9,8 @@ import ./rehearsal { Pitch, Rehearsal, Verdict, is_allowed, is_convincing, is_no
 import ./series { Figure, Series }
 import ./tricks { Trick, are_same, moves_the_start }
 
+part act/brief_proofs, act/building_proofs
+
 // The latest thing to happen, which is what the puppet talks about.
 pub type Beat = opening | played(Trick) | pulled(Trick)
 
@@ -52,118 +54,12 @@ pub fn Act.new(series: Series) -> Act {
   Act { series }
 }
 
-// The chart that's on the stage.
+// The chart that's on the stage. The two files of proofs say what else is true of it.
 pub fn Act.chart(self) -> Chart {
   // There's always a chart to show and to measure, however extreme the figures are.
   claim never panics
   claim measure.is_measurable(result)
 
-  // With every trick off, it's exactly the original.
-  claim if @worn.is_empty() {
-    result == chart.original(@series) and is_honest(result, @series)
-  }
-
-  // With all of a combination's tricks on, in whatever order, it's the very chart that he scored.
-  claim if not @is_building and @rehearsal is some(found) {
-    every attempt in found.tried {
-      if are_same(@worn, attempt.tricks) {
-        result == chart.plot(@series, found.crop, attempt.tricks)
-          and measure.impression(result) == attempt.seen
-      }
-    }
-  }
-
-  // The students' chart depends on nothing but the figures, the tricks that are on and their
-  // settings.
-  claim if @is_building { result == @lie_on_show().chart(@series) }
-  claim if @is_building and @worn.has(:crop) {
-    @lie.crop is some(crop) and is_allowed(crop, @series) and every i in 0..@series.records.size {
-      covers(cropped(@series, result), i) == (i < crop.from or i >= crop.to)
-    }
-  }
-
-  // Their axis starts just where they said, if every mark is above that, and otherwise it rests.
-  claim if @is_building and (@worn.has(:shorten) or @worn.has(:stretch)) {
-    if every mark in result.marks { mark.plotted > @lie.axis_start } {
-      result.axis.low == @lie.axis_start.units
-        and (result.axis.is_flipped or result.axis.base == result.axis.low)
-    } else {
-      result == @chart_with_usual_start()
-    }
-  }
-
-  // Wherever they start it, a chart that's the right way up never looks empty.
-  claim if @is_building and moves_the_start(@worn) and not @worn.has(:flip) {
-    if every mark in result.marks { mark.plotted > @lie.axis_start } {
-      any mark in result.marks {
-        2 * (mark.plotted.units - result.axis.base) >= result.axis.high - result.axis.low
-      }
-    }
-  }
-
-  // Whoever is lying, no mark falls off the axis, or loses all of its height unless it plots a
-  // zero.
-  claim every mark in result.marks {
-    result.axis.low <= mark.plotted.units <= result.axis.high
-      and (mark.plotted == 0 or mark.plotted.units != result.axis.base)
-  }
-
-  // Each record is drawn or listed as hidden, and a list is empty unless its trick is on.
-  claim result.marks.size + total_length(cropped(@series, result)) == @series.records.size
-  claim every i, mark in result.marks { @series.records.get(result.start + i) == mark.record }
-  claim every i in 0..@series.records.size {
-    covers(cropped(@series, result), i)
-      == (i < result.start or i >= result.start + result.marks.size)
-  }
-
-  claim @worn.has(:crop) or cropped(@series, result).is_empty()
-  claim @worn.has(:total) or buried(@series, result).is_empty()
-
-  // Whichever tricks are left on, each mark is its own figure or the exact running total.
-  claim every i, mark in result.marks {
-    carried = if @worn.has(:total) and i > 0 { result.marks[i - 1].plotted.units } else { 0 }
-    mark.plotted.units == carried + mark.record.value.units
-  }
-
-  // A trick that's pulled off leaves the chart at once, even while others are on.
-  claim result.is_inflated == @worn.has(:inflate) and result.axis.is_flipped == @worn.has(:flip)
-  claim result.axis.base == 0 or @worn.has(:flip) or @worn.has(:shorten) or @worn.has(:stretch)
-
-  proof if not @is_building and @rehearsal is some(found) {
-    prove every attempt in found.tried {
-      if are_same(@worn, attempt.tricks) {
-        chart.plot(@series, found.crop, @worn) == chart.plot(@series, found.crop, attempt.tricks)
-      }
-    } by {
-      chart.the_order_of_tricks_makes_no_difference(
-        @series, found.crop, @worn, attempt.tricks, none,
-      )
-    }
-  }
-
-  proof if @is_building {
-    spec shown = @lie_on_show()
-    spec crop = shown.crop else chart.uncropped(@series)
-    chart.an_unused_setting_makes_no_difference(
-      @series,
-      @worn,
-      @crop(),
-      crop,
-      @axis_start(),
-      shown.axis_start,
-    )
-    chart.the_order_of_tricks_makes_no_difference(
-      @series,
-      crop,
-      @worn,
-      shown.tricks(),
-      shown.axis_start,
-    )
-    chart.a_resting_axis_makes_no_difference(@series, @crop(), @worn, @lie.axis_start)
-  }
-
-  proof ranges.a_crop_lists_exactly_what_it_leaves_out(@series, @crop(), @worn, @axis_start())
-  proof ranges.a_running_total_lists_exactly_what_it_buries(@series, @crop(), @worn, @axis_start())
   chart.plot(@series, @crop(), @worn, axis_start: @axis_start())
 }
 
@@ -424,101 +320,4 @@ pub fn Act.put_back(edit self, trick: Trick) {
 
 pub fn Act.is_pulled_off(self, trick: Trick) -> Bool {
   @plan.has(trick) and not @waiting.has(trick) and not @worn.has(trick)
-}
-
-// Whatever was on the stage before, picking a claim and letting him finish leaves the chart that he
-// scored as the strongest.
-pub proof fn he_ends_on_his_strongest_chart(act: Act, pitch: Pitch) {
-  spec found = rehearse(act.series, pitch)
-  claim if performed(act, pitch) returns done and measure.impression(done.chart()) returns seen {
-    done.chart() == chart.plot(act.series, found.crop, found.best.tricks)
-      and seen == found.best.seen
-      and every other in found.tried { is_no_weaker(pitch, seen, other.seen) }
-  }
-}
-
-// Only the lemma above calls this.
-fn performed(act: Act, pitch: Pitch) -> Act {
-  spec found = rehearse(act.series, pitch)
-  claim result.series == act.series and result.rehearsal == found
-  claim result.worn == found.best.tricks and result.waiting.is_empty() and not result.is_building
-
-  var next = act
-  next.sell(pitch)
-  sold = copy next
-  for count in 0..sold.plan.size {
-    invariant next.worn + next.waiting == sold.plan and next.waiting.size == sold.plan.size - count
-
-    next.play_next()
-  }
-
-  next
-}
-
-// A link holds the figures and the lie on show. Whatever was on the stage that it's opened on, once
-// its tricks have been played the chart is the one that was linked.
-pub proof fn a_link_ends_on_the_very_same_chart(author: Act, rival: Act) {
-  require author.is_building and rival.series == author.series and rival.rehearsal is not none
-  claim author.lie_on_show().suits(rival.series)
-  claim if played_out(rival, author.lie_on_show()) returns done { done.chart() == author.chart() }
-}
-
-// Only the lemma above calls this.
-fn played_out(act: Act, linked: Lie) -> Act {
-  require linked.suits(act.series) and act.rehearsal is not none
-  claim result.series == act.series and result.is_building and result.lie_on_show() == linked
-
-  var next = act
-  next.take_up(linked)
-  opened = copy next
-  for count in 0..opened.waiting.size {
-    invariant next.worn + next.waiting == opened.waiting
-      and next.waiting.size == opened.waiting.size - count
-
-    next.play_next()
-  }
-
-  next
-}
-
-// Picking any claim and then watching any combination doesn't disturb their lie.
-pub proof fn their_lie_comes_back_as_they_left_it(act: Act, pitch: Pitch, plan: [Trick]) {
-  require act.is_building
-  claim if left_and_resumed(act, pitch, plan) returns back {
-    back.is_building
-      and back.lie == act.lie
-      and back.worn == act.worn
-      and back.waiting == act.waiting
-  }
-}
-
-// Only the lemma above calls this.
-fn left_and_resumed(act: Act, pitch: Pitch, plan: [Trick]) -> Act {
-  var next = act
-  next.sell(pitch)
-  next.play_next()
-  next.watch(plan)
-  next.play_next()
-  next.build()
-  next
-}
-
-pub proof fn putting_a_trick_back_undoes_pulling_it_off(act: Act, trick: Trick) {
-  require act.worn.has(trick) and not act.waiting.has(trick)
-  claim pulled_and_put_back(act, trick).chart() == act.chart()
-
-  chart.the_order_of_tricks_makes_no_difference(
-    act.series,
-    act.crop(),
-    pulled_and_put_back(act, trick).worn,
-    act.worn,
-    act.axis_start(),
-  )
-}
-
-spec fn pulled_and_put_back(act: Act, trick: Trick) -> Act {
-  var next = act
-  next.pull_off(trick)
-  next.put_back(trick)
-  next
 }
