@@ -22,6 +22,10 @@ pub fn Lie.axis_trick(self) -> Trick {
 }
 
 pub fn Lie.has(self, trick: Trick) -> Bool {
+  // Other claims rest on this, so the sign is restated where a slip in `axis_trick` can't reach it.
+  claim if trick == :shorten { result == (@axis_start > 0) }
+  claim if trick == :stretch { result == (@axis_start < 0) }
+
   match trick {
     :crop => @crop is not none
     :total => @is_totaled
