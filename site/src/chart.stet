@@ -85,7 +85,6 @@ pub proof fn the_order_of_tricks_makes_no_difference(
 
   spec one = plot(series, crop, first, axis_start: axis_start)
   spec other = plot(series, crop, second, axis_start: axis_start)
-  prove every i, mark in one.marks { mark == other.marks[i] }
   prove one.marks == other.marks
 }
 
@@ -122,7 +121,6 @@ pub proof fn a_resting_axis_makes_no_difference(
   spec other = plot(series, crop, tricks.filter(trick => trick != :shorten and trick != :stretch))
   claim if any mark in one.marks { mark.plotted <= start } { one == other }
 
-  prove every i, mark in one.marks { mark == other.marks[i] }
   prove one.marks == other.marks
 }
 

@@ -70,6 +70,7 @@ pub proof fn a_link_ends_on_the_very_same_chart(author: Act, rival: Act) {
   claim author.lie_on_show().suits(rival.series)
   claim if played_out(rival, author.lie_on_show()) returns done { done.chart() == author.chart() }
 
+  // Both charts are that of the same lie.
   their_chart_is_that_of_the_lie_on_show(author)
   if played_out(rival, author.lie_on_show()) returns done {
     their_chart_is_that_of_the_lie_on_show(done)
