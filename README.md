@@ -32,8 +32,8 @@ the top of its site.
 
 2. Pick a claim for him to sell: Soaring, Collapsing or Holding steady. These figures rose by a quarter,
    so try **Collapsing**. He plays Cropped dates, Shortened axis and Inflated symbols, and hangs up a tag
-   for each. The crop shows only June to Aug, and hides "May: 120" and "Sep: 150". The axis starts at
-   127. He ends on these readings:
+   for each. The crop shows only June to Aug, and hides "May: 120" and "Sep: 150". The axis
+   starts at 127. He ends on these readings:
 
    | Real change | Apparent change | Nose |
    |-|-|-|
@@ -101,7 +101,8 @@ the top of its site.
 
 ### Lists of hidden records
 
-- Each tag gives its own count of hidden records, and the table always has a row for every record.
+- The crop's tag and the running total's each give their own count, and go by it. The table always has a
+  row for every record.
 - A tag that hides eight records or fewer has a label for each, such as "m36: 136".
 - A tag that hides more has a range for each stretch, such as "m1 to m11: lowest 60, highest 111". That
   gives its first and last records, and the lowest and highest figures that were entered for it, never
